@@ -1,4 +1,4 @@
-fn spot(name: Str) -> Spot { Spot.from_name(name) else panic("not a spot") }
+import ./helpers { spot }
 
 test "a spot is a column's letter and a row's number" {
   expect Spot.from_name("a1") == Spot { column: 0, row: 0 }
