@@ -23,3 +23,24 @@ pub fn arranged(lake: Lake, boats: [Boat]) -> Round {
   for singer, each_boat in boats { result.moor(singer, each_boat) }
   result
 }
+
+// One way to win each of the game's lakes.
+pub const solutions: List<List<Boat>> = [
+  [boat("c2", 0), boat("d2", 3)],
+  [boat("d2", 0), boat("d3", 4)],
+  [boat("d2", 0), boat("f2", 6), boat("c3", 6)],
+  [boat("f2", 0), boat("e3", 3), boat("d4", 6)],
+  [boat("h2", 0), boat("i3", 5), boat("j4", 10)],
+  [boat("j5", 0), boat("g6", 11), boat("j6", 5), boat("g7", 4)],
+  [boat("d2", 0), boat("f2", 10), boat("e6", 9), boat("g6", 3)],
+  [boat("f2", 0), boat("e3", 3), boat("b4", 4), boat("c4", 8), boat("d4", 12)],
+]
+
+pub fn squares(lake: Lake) -> List<Spot> {
+  var result = List<Spot>()
+  for row, grounds in lake.rows {
+    for column in 0..grounds.size { result.push(Spot { column, row }) }
+  }
+
+  result
+}
