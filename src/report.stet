@@ -1,0 +1,98 @@
+// Says what each listener hears, and what's wrong with it.
+import ./cast
+import ./hearing { entry_beat, is_content }
+import ./lake { Spot }
+import ./round { Round, Singer }
+import ./tune { Tune }
+
+// A moored singer as one listener hears them, beginning on `beat` of the tune.
+data Entry { singer: Singer, beat: Size }
+
+// A strip of the tune for each listener, followed by their complaints.
+pub fn what_is_heard(round: Round) -> List<Text> {
+  tune = round.lake.tune
+  var lines: List<Text> = [strip(tune, "Beat", beat => "{beat}")], complaints = List<Text>()
+  for index, listener in round.lake.listeners {
+    heard = entries(round, listener)
+    name = cast.listener_name(index)
+    var line = strip(tune, "{index + 1} {name}", beat => letters_on(beat, heard))
+    if heard.size > 1 and is_content(round, listener) { line.add("  in harmony") }
+    lines.push(line)
+    for fault in faults(tune, heard) { complaints.push("{name}: {fault}.") }
+  }
+
+  if complaints.is_empty() { lines } else { lines + [""] + complaints }
+}
+
+fn entries(round: Round, listener: Spot) -> List<Entry> {
+  var heard = List<Entry>()
+  for singer, entry in round.boats {
+    boat = entry else continue
+    heard.push(Entry { singer, beat: entry_beat(round.lake.tune, boat, listener) })
+  }
+
+  heard
+}
+
+// One cell for each beat, with a bar between phrases.
+fn strip(tune: Tune, label: Str, cell: fn(Int) -> Text) -> Text {
+  var line = label.pad_end(10)
+  for beat in 0..tune.beats() {
+    if beat > 0 and beat % tune.phrase_beats == 0 { line.add(" |") }
+    line.add(cell(beat).pad_start(3))
+  }
+
+  line
+}
+
+// A cell has room for two letters. The listener's complaint names everyone in a larger crowd.
+fn letters_on(beat: Int, heard: [Entry]) -> Text {
+  letters = heard.filter(entry => entry.beat == beat).map(entry => cast.letter(entry.singer))
+  match letters.size {
+    0 => "."
+    1 | 2 => letters.join("")
+    else => "{letters[0]}&"
+  }
+}
+
+fn faults(tune: Tune, heard: [Entry]) -> List<Text> {
+  var found = List<Text>()
+  if out_of_step(tune, heard) is some(fault) { found.push(fault) }
+  for beat in 0..tune.beats() {
+    together =
+      heard.filter(entry => entry.beat == beat).map(entry => copy cast.letter(entry.singer))
+    if together.size > 1 { found.push("{in_words(together)} are on the same phrase") }
+  }
+
+  found
+}
+
+// Measures against the voice that most others are in step with, so that the fewest are blamed.
+fn out_of_step(tune: Tune, heard: [Entry]) -> Text? {
+  lead = try heard.min_by(entry => heard.count(other => slip(tune, entry, other) != 0))
+  slips = heard.filter_map(entry => {
+    beats = slip(tune, lead, entry)
+    if beats == 0 { return none }
+    "{cast.letter(entry.singer)} is {beats.abs()} {if beats > 0 { "late" } else { "early" }}"
+  })
+
+  if slips.is_empty() { none } else { "against {cast.letter(lead.singer)}, {in_words(slips)}" }
+}
+
+// The beats from the nearest start of one of the lead's phrases, or a negative number if it's
+// early.
+fn slip(tune: Tune, lead: Entry, entry: Entry) -> Int {
+  claim (entry.beat - lead.beat - result) % tune.phrase_beats == 0
+  claim 2 * result.abs() <= tune.phrase_beats
+
+  late = (entry.beat - lead.beat).floor_mod(tune.phrase_beats)
+  if 2 * late <= tune.phrase_beats { late } else { late - tune.phrase_beats }
+}
+
+// Joins items as in "A, B and C".
+fn in_words(items: [Text]) -> Text {
+  require not items.is_empty()
+
+  last = items.size - 1
+  if last == 0 { items[0] } else { "{items[..last].join(", ")} and {items[last]}" }
+}
