@@ -1,0 +1,34 @@
+import ./helpers { boat, spot }
+
+fn after(lines: [Str]) -> Game {
+  var game = Game()
+  for line in lines { game.apply(command.parse(line) else panic("a blank line")) }
+  game
+}
+
+test "a boat that's given no beat keeps its own, or starts on 0" {
+  expect after(["moor a c2"]).round().boats == [boat("c2", 0), none]
+  expect after(["moor a c2 5", "moor a d2"]).round().boats == [boat("d2", 5), none]
+  expect after(["moor a c2 5", "beat a 7"]).round().boats == [boat("c2", 7), none]
+}
+
+test "each lake keeps its own boats, and clear empties only this one" {
+  game = after(["moor a c2 1", "next", "moor b d2 2", "lake 3", "moor c d2 3", "clear", "lake 1"])
+  expect game.round().boats == [boat("c2", 1), none]
+  expect game.rounds[1].boats == [none, boat("d2", 2)]
+  expect game.rounds[2].boats == [none, none, none]
+}
+
+test "a lake stays won after its boats move" {
+  expect after(["moor a c2 0", "moor b d2 2"]).won.all(is_won => not is_won)
+  game = after(["moor a c2 0", "moor b d2 2", "beat b 3", "lift a"])
+  expect game.won[0] and not game.won[1..].has(true)
+}
+
+test "commands that don't suit this lake are refused" {
+  expect after([each("moor c c2", "beat c 0", "lift c")]) fails Objection.not_singing
+  expect after([each("beat b 0", "lift b")]) fails Objection.ashore(1)
+  expect after(["moor a c2 {each(-1, 8, 25)}"]) fails Refusal.no_such_beat
+  expect after(["lake {each(-1, 0, 9)}"]) fails Objection.no_such_lake
+  expect after(["lake 8", "next"]) fails Objection.no_next_lake
+}
