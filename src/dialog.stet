@@ -1,0 +1,106 @@
+// What the game says to the player.
+import ./cast
+import ./chart
+import ./command { Command, Misread, Verb }
+import ./game { Game, Objection }
+import ./hearing
+import ./report
+import ./round { Refusal, Round }
+
+pub type Reply = say(List<Text>) | ignore | leave
+
+const rules = """
+  Moor each singer's boat and give it a starting beat. A voice reaches a listener
+  one beat later for each step along a row or a column, and the tune repeats, so a
+  full song's delay counts as none. Every listener must hear the voices begin a
+  whole number of phrases apart, with no two on the same phrase.
+
+  On the map, . is open water, , is reeds, # is land and a digit is a listener.
+  Below it, each listener's row shows the beat on which they hear each voice begin.
+  """
+
+pub fn welcome(game: Game) -> List<Text> {
+  ["A ROUND ACROSS THE LAKE", "", rules, "Type a command such as `moor a c2 0`, or `help`.", ""]
+    + introduction(game)
+}
+
+// Carries out one line of input.
+pub fn respond(edit game: Game, line: Str) -> Reply {
+  command = (command.parse(line) catch e { return :say([misread_message(e)]) }) else return :ignore
+  game.apply(command) catch e {
+    message = match e {
+      Objection(objection) => objection_message(game, objection)
+      Refusal(refusal) => refusal_message(game.round(), refusal)
+    }
+
+    return :say([message])
+  }
+
+  match command {
+    :moor(_, _, _) | :beat(_, _) | :lift(_) | :clear => :say(scene(game))
+    :look | :lake(_) | :next => :say(introduction(game))
+    :lakes => :say(lake_list(game))
+    :help => :say(help())
+    :quit => :leave
+  }
+}
+
+fn introduction(game: Game) -> List<Text> {
+  lake = game.round().lake
+  tune = lake.tune
+  [
+    "Lake {game.current + 1} of {game.rounds.size}: {lake.name}",
+    "The tune has {tune.phrases} phrases of {tune.phrase_beats} beats, so it repeats every {tune.beats()}.",
+    lake.advice,
+    "",
+  ] + scene(game)
+}
+
+fn scene(game: Game) -> List<Text> {
+  round = game.round()
+  var lines = chart.draw(round)
+  if round.boats.any(entry => entry is not none) { lines += [""] + report.what_is_heard(round) }
+  if hearing.is_won(round) { lines += ["", "The round falls into step on every shore."] }
+  lines
+}
+
+fn lake_list(game: Game) -> List<Text> {
+  List.filled_by(game.rounds.size, index => {
+    lake = game.rounds[index].lake
+    marker = if index == game.current { ">" } else { " " }
+    cast_size =
+      "{lake.tune.phrases} singers, {lake.listeners.size.with_noun("listener", "listeners")}"
+    "{marker} {index + 1} {lake.name.pad_end(16)}{cast_size}{if game.won[index] { ", won" } else { "" }}"
+  })
+}
+
+fn help() -> List<Text> {
+  [rules, ""] + Verb.all.map(verb => "  {verb.usage.pad_end(27)}{verb.purpose}")
+}
+
+fn misread_message(misread: Misread) -> Text {
+  match misread {
+    :unknown_verb => "That isn't a command. Type `help` for the list."
+    :unknown_singer => "Name a singer by their initial or their name, such as a or Ada."
+    :misused(verb) => "Type `{verb.usage}` to {verb.purpose}."
+  }
+}
+
+fn objection_message(game: Game, objection: Objection) -> Text {
+  match objection {
+    :not_singing => "Only A to {cast.letter(game.round().boats.size - 1)} sing on this lake."
+    :ashore(singer) => "{cast.singer_name(singer)} is ashore."
+    :no_such_lake => "The lakes are numbered 1 to {game.rounds.size}."
+    :no_next_lake => "This is the last lake. Type `lakes` to see the others."
+  }
+}
+
+fn refusal_message(round: Round, refusal: Refusal) -> Text {
+  match refusal {
+    :off_the_map => "That square is off the map."
+    :on_land => "That square is dry land."
+    :in_reeds => "No boat can moor in the reeds."
+    :taken_by(singer) => "{cast.singer_name(singer)} is already moored there."
+    :no_such_beat => "This tune's beats are 0 to {round.lake.tune.beats() - 1}."
+  }
+}
