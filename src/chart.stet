@@ -1,26 +1,34 @@
 // Draws the map of a lake, with a table of the boats beside it.
 import ./cast
 import ./lake { Spot, column_letter, delay }
-import ./round { Round }
+import ./mending
+import ./round { Round, Singer }
 
-pub fn draw(round: Round) -> List<Text> { side_by_side(map_lines(round), boat_lines(round)) }
+// If a singer is chosen, the moorings that could mend their voice are shaded.
+pub fn draw(round: Round, chosen: Singer? = none) -> List<Text> {
+  side_by_side(map_lines(round, chosen), boat_lines(round))
+}
 
-fn map_lines(round: Round) -> List<Text> {
+fn map_lines(round: Round, chosen: Singer?) -> List<Text> {
   var heading = "   "
   for column in 0..round.lake.rows[0].size { heading.add(" {column_letter(column)}") }
   var lines: List<Text> = [heading]
   for row, grounds in round.lake.rows {
     var line = "{row + 1} ".pad_start(3)
-    for column in 0..grounds.size { line.add(" {symbol(round, Spot { column, row })}") }
+    for column in 0..grounds.size { line.add(" {symbol(round, chosen, Spot { column, row })}") }
     lines.push(line)
   }
 
   lines
 }
 
-fn symbol(round: Round, spot: Spot) -> Text {
+fn symbol(round: Round, chosen: Singer?, spot: Spot) -> Text {
   if round.singer_at(spot) is some(singer) { return cast.letter(singer) }
   if round.lake.listeners.find(spot) is some(index) { return "{index + 1}" }
+  if chosen is some(singer) and mending.shade(round, singer, spot) is some(shade) {
+    return shade.symbol
+  }
+
   match round.lake.ground_at(spot) else panic("only squares of the map are drawn") {
     :water => "."
     :reeds => ","

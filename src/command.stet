@@ -8,6 +8,7 @@ pub type Command =
   | moor(Singer, Spot, Int?)
   | beat(Singer, Int)
   | lift(Singer)
+  | mend(Singer)
   | clear
   | look
   | lakes
@@ -20,6 +21,7 @@ pub table Verb | usage: Str                  | purpose: Str {
   moor         | "moor SINGER SQUARE [BEAT]" | "moor or move a boat, as in: moor a c2 0"
   beat         | "beat SINGER BEAT"          | "change a starting beat, as in: beat a 3"
   lift         | "lift SINGER"               | "bring a singer ashore"
+  mend         | "mend SINGER"               | "shade the moorings that could mend a voice"
   clear        | "clear"                     | "bring everyone ashore"
   look         | "look"                      | "show this lake again"
   lakes        | "lakes"                     | "list the lakes"
@@ -45,6 +47,7 @@ fn with_operands(verb: Verb, operands: [Str]) -> Command? {
     (:moor, [who, at, start]) => :moor(singer(who), try Spot.from_name(at), try start.to_int())
     (:beat, [who, start]) => :beat(singer(who), try start.to_int())
     (:lift, [who]) => :lift(singer(who))
+    (:mend, [who]) => :mend(singer(who))
     (:clear, []) => :clear
     (:look, []) => :look
     (:lakes, []) => :lakes

@@ -5,6 +5,7 @@ test "commands are read in any case, with any spacing" {
   expect parse("moor a c4") == :moor(0, spot("c4"), none)
   expect parse("beat e 0") == :beat(4, 0)
   expect parse("lift cleo") == :lift(2)
+  expect parse("mend d") == :mend(3)
   expect parse("lake 3") == :lake(3)
   expect parse("quit") == :quit
   expect parse(each("", " \t")) is none

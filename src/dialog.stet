@@ -4,8 +4,9 @@ import ./chart
 import ./command { Command, Misread, Verb }
 import ./game { Game, Objection }
 import ./hearing
+import ./mending
 import ./report
-import ./round { Refusal, Round }
+import ./round { Refusal, Round, Singer }
 
 pub type Reply = say(List<Text>) | ignore | leave
 
@@ -38,6 +39,7 @@ pub fn respond(edit game: Game, line: Str) -> Reply {
 
   match command {
     :moor(_, _, _) | :beat(_, _) | :lift(_) | :clear => :say(scene(game))
+    :mend(singer) => :say(shading(game.round(), singer))
     :look | :lake(_) | :next => :say(introduction(game))
     :lakes => :say(lake_list(game))
     :help => :say(help())
@@ -62,6 +64,33 @@ fn scene(game: Game) -> List<Text> {
   if round.boats.any(entry => entry is not none) { lines += [""] + report.what_is_heard(round) }
   if hearing.is_won(round) { lines += ["", "The round falls into step on every shore."] }
   lines
+}
+
+fn shading(round: Round, singer: Singer) -> List<Text> {
+  name = cast.singer_name(singer)
+  shades = round.lake.squares().filter_map(spot => mending.shade(round, singer, spot))
+  if shades.is_empty() {
+    return ["No mooring can mend {name}'s voice. Another boat has to move or change its beat."]
+  }
+
+  moorings = shades.size.with_noun("mooring", "moorings")
+  ["{moorings} could mend {name}'s voice, if the other boats stay as they are.", ""]
+    + chart.draw(round, singer)
+    + [""]
+    + shading_key(round, singer)
+}
+
+// The singer's letter hides the shade of their own mooring, so that's put into words.
+fn shading_key(round: Round, singer: Singer) -> List<Text> {
+  name = cast.singer_name(singer)
+  boat = round.boats[singer] else return ["+ works, if you find the right starting beat."]
+  own = match mending.shade(round, singer, boat.spot) {
+    some(:same_beat) => "{name} already fits at {boat.spot.name()}."
+    some(:new_beat) => "{name} could stay at {boat.spot.name()}, on another beat."
+    none => "{name} can't stay at {boat.spot.name()}."
+  }
+
+  ["* works on beat {boat.start}, and + on another starting beat. {own}"]
 }
 
 fn lake_list(game: Game) -> List<Text> {

@@ -39,6 +39,7 @@ pub fn Game.apply(edit self, command: Command) {
       if @boat_of(singer) is none { fail Objection.ashore(singer) }
       @rounds[@current].lift(singer)
     }
+    :mend(singer) => { _ = @boat_of(singer) }  // This only checks that they sing here.
     :clear => @rounds[@current] = Round(@round().lake)
     :lake(number) => {
       if not 1 <= number <= @rounds.size { fail Objection.no_such_lake }

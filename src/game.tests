@@ -26,7 +26,7 @@ test "a lake stays won after its boats move" {
 }
 
 test "commands that don't suit this lake are refused" {
-  expect after([each("moor c c2", "beat c 0", "lift c")]) fails Objection.not_singing
+  expect after([each("moor c c2", "beat c 0", "lift c", "mend c")]) fails Objection.not_singing
   expect after([each("beat b 0", "lift b")]) fails Objection.ashore(1)
   expect after(["moor a c2 {each(-1, 8, 25)}"]) fails Refusal.no_such_beat
   expect after(["lake {each(-1, 0, 9)}"]) fails Objection.no_such_lake

@@ -35,12 +35,3 @@ pub const solutions: List<List<Boat>> = [
   [boat("d2", 0), boat("f2", 10), boat("e6", 9), boat("g6", 3)],
   [boat("f2", 0), boat("e3", 3), boat("b4", 4), boat("c4", 8), boat("d4", 12)],
 ]
-
-pub fn squares(lake: Lake) -> List<Spot> {
-  var result = List<Spot>()
-  for row, grounds in lake.rows {
-    for column in 0..grounds.size { result.push(Spot { column, row }) }
-  }
-
-  result
-}

@@ -61,6 +61,16 @@ pub fn Lake.new(name: Str, advice: Str, tune: Tune, chart: Str) -> Lake {
   Lake { name, advice, tune, rows, listeners: numbered.map(((_, spot)) => spot) }
 }
 
+// Every square of the map, row by row.
+pub fn Lake.squares(self) -> List<Spot> {
+  var result = List<Spot>()
+  for row, grounds in @rows {
+    for column in 0..grounds.size { result.push(Spot { column, row }) }
+  }
+
+  result
+}
+
 // Returns none for a spot that's off the map.
 pub fn Lake.ground_at(self, spot: Spot) -> Ground? {
   grounds = try @rows.get(spot.row)

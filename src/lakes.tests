@@ -12,7 +12,7 @@ test "every lake is a rectangle, with listeners who each stand beside open water
   expect lake.rows.all(row => row.size == lake.rows[0].size)
   expect not lake.listeners.is_empty()
   for listener in lake.listeners {
-    expect helpers.squares(lake).any(spot => {
+    expect lake.squares().any(spot => {
       lake.ground_at(spot) == :water and delay(spot, listener) == 1
     })
   }

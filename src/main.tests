@@ -28,6 +28,35 @@ test "a move is answered with the map and what's heard" with scenarios {
   })
 }
 
+test "mend shades the moorings that could mend a voice" with scenarios {
+  with_game(() => {
+    expect answers("next\nmoor a d2 0\nmoor b e3 4\nmend b").ends_with("""
+      5 moorings could mend Ben's voice, if the other boats stay as they are.
+
+          a b c d e f g h i
+       1  # # # # # # # # #   Singer  At   Beat   Delay to  1  2
+       2  # # # A . . # # #   Ada     d2      0             4  7
+       3  1 . . * B . + . #   Ben     e3      4             4  5
+       4  # # * . . + . . 2
+       5  # # # # . + # # #
+       6  # # # # # # # # #
+
+      * works on beat 4, and + on another starting beat. Ben can't stay at e3.
+      """)
+  })
+}
+
+test "mend says whether a voice can stay where it is, and when nothing can help" with scenarios {
+  with_game(() => {
+    expect answers("mend a").ends_with("+ works, if you find the right starting beat.")
+    expect answers("moor a c2 0\nmoor b d2 3\nmend b").ends_with("Ben already fits at d2.")
+    expect answers("moor a c2 0\nmoor b d2 0\nmend b")
+      .ends_with("Ben could stay at d2, on another beat.")
+    expect answers("lake 3\nmoor a d2 0\nmoor b e2 0\nmend c")
+      .ends_with("No mooring can mend Cleo's voice. Another boat has to move or change its beat.")
+  })
+}
+
 test "a win is announced, and marked in the list of lakes" with scenarios {
   with_game(() => {
     expect not answers("moor a c2 0\nmoor b d2 2").contains("falls into step")

@@ -4,7 +4,10 @@ import ./lake { Spot }
 import ./round { Boat, Round, Singer }
 
 // What it takes for a mooring to mend a voice: the beat that the singer has now, or some other.
-pub type Shade = same_beat | new_beat
+pub table Shade | symbol: Str {
+  same_beat     | "*"
+  new_beat      | "+"
+}
 
 // Whether this boat is a move that the singer may make, after which every listener would hear that
 // voice in harmony with each of the others.
