@@ -2,6 +2,7 @@
 import ./cast
 import ./chart
 import ./command { Command, Misread, Verb }
+import ./finale
 import ./game { Game, Objection }
 import ./hearing
 import ./mending
@@ -62,8 +63,20 @@ fn scene(game: Game) -> List<Text> {
   round = game.round()
   var lines = chart.draw(round)
   if round.boats.any(entry => entry is not none) { lines += [""] + report.what_is_heard(round) }
-  if hearing.is_won(round) { lines += ["", "The round falls into step on every shore."] }
+  if hearing.is_won(round) { lines += [""] + congratulations(game) }
   lines
+}
+
+fn congratulations(game: Game) -> List<Text> {
+  ["The round falls into step on every shore. As Ada begins, they hear:", ""]
+    + finale.song(game.round())
+    + ["", where_next(game)]
+}
+
+fn where_next(game: Game) -> Text {
+  waiting = game.won.find(false) else return "Every lake has had its song. Good night!"
+  if game.won.get(game.current + 1) == false { return "Type `next` to row on." }
+  "Type `lake {waiting + 1}` for one that's still waiting for its song."
 }
 
 fn shading(round: Round, singer: Singer) -> List<Text> {

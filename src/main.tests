@@ -1,5 +1,6 @@
 // These tests run the real main on a simulated machine.
 import server/scenarios { becomes_true, run_command, start_command }
+import ./helpers { solutions }
 
 fn with_game(scene: fn()) { scenarios.run(main, autostart: false, scene) }
 
@@ -64,6 +65,26 @@ test "a win is announced, and marked in the list of lakes" with scenarios {
     expect output.contains("The round falls into step on every shore.")
     expect output.contains("  1 The Millpond    2 singers, 1 listener, won\n")
     expect output.contains("> 2 Two Banks       2 singers, 2 listeners\n")
+  })
+}
+
+// The commands that win a lake, which is numbered from 1.
+fn winning_moves(number: Int) -> Text {
+  var moves = "lake {number}\n"
+  for singer, boat in solutions[number - 1] {
+    moves.add("moor {"abcde"[singer..singer + 1]} {boat.spot.name()} {boat.start}\n")
+  }
+
+  moves
+}
+
+test "a win points to a lake that's still to be won, until there are none" with scenarios {
+  with_game(() => {
+    expect answers(winning_moves(3)).ends_with("Type `next` to row on.")
+    expect answers(winning_moves(1) + winning_moves(8))
+      .ends_with("Type `lake 2` for one that's still waiting for its song.")
+    everything = List.filled_by(8, index => winning_moves(index + 1)).join("")
+    expect answers(everything).ends_with("Every lake has had its song. Good night!")
   })
 }
 
