@@ -29,9 +29,9 @@ pub const solutions: List<List<Boat>> = [
   [boat("c2", 0), boat("d2", 3)],
   [boat("d2", 0), boat("d3", 4)],
   [boat("d2", 0), boat("f2", 6), boat("c3", 6)],
-  [boat("f2", 0), boat("e3", 3), boat("d4", 6)],
-  [boat("h2", 0), boat("i3", 5), boat("j4", 10)],
+  [boat("c5", 0), boat("i5", 0), boat("f6", 8)],
   [boat("j5", 0), boat("g6", 11), boat("j6", 5), boat("g7", 4)],
+  [boat("d2", 0), boat("i2", 0), boat("m3", 0)],
   [boat("d2", 0), boat("f2", 10), boat("e6", 9), boat("g6", 3)],
-  [boat("f2", 0), boat("e3", 3), boat("b4", 4), boat("c4", 8), boat("d4", 12)],
+  [boat("h4", 0), boat("k4", 6), boat("n4", 12), boat("m7", 13), boat("g8", 9)],
 ]

@@ -50,26 +50,11 @@ pub const all: List<Lake> = [
       ##1########
       ##....#####
       #.......###
-      #...#2....#
       #...##....#
-      ##.......3#
+      2..#####..3
+      ##.......##
       ####....###
       ###########
-      """,
-  ),
-  Lake(
-    "The Reed Beds",
-    "Long phrases are hard to match. Look for a first mooring with many partners.",
-    Tune { phrases: 3, phrase_beats: 5 },
-    """
-      ############
-      ###..,,..1##
-      #.....,....#
-      #,.........#
-      #,,...,,...#
-      #2....,,..##
-      ###......###
-      #####3######
       """,
   ),
   Lake(
@@ -85,6 +70,22 @@ pub const all: List<Lake> = [
       ##.........##
       ###.......###
       #############
+      """,
+  ),
+  Lake(
+    "The Reed Beds",
+    "Long phrases are hard to match. Look for a first mooring with many partners.",
+    Tune { phrases: 3, phrase_beats: 5 },
+    """
+      ##############
+      #1#..,,,...###
+      #......,.....2
+      #,...........#
+      #,,...,,,,...#
+      #......,,...##
+      ##..........3#
+      ####..,...####
+      ##############
       """,
   ),
   Lake(
@@ -108,16 +109,16 @@ pub const all: List<Lake> = [
     "Five voices, five listeners, and very few ways to please them.",
     Tune { phrases: 5, phrase_beats: 3 },
     """
-      ###############
-      ###1.....,,####
+      ######1########
+      ###2.....,,####
       ##.........,,##
-      #....#........#
-      #...##2...,...#
-      #,...#....,,..3
+      #....3........#
+      #...###...,...4
+      #,...#....,,..#
       #,,...........#
       ##.....##....##
-      ####...##..4###
-      ######5########
+      ####...##..####
+      ##########5####
       """,
   ),
 ]

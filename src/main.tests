@@ -101,7 +101,7 @@ test "each mistake gets one line that explains it" with scenarios {
       .ends_with("This is the last lake. Type `lakes` to see the others.")
     expect answers("moor a h1") == "That square is off the map."
     expect answers("moor a a3") == "That square is dry land."
-    expect answers("lake 5\nmoor a f2").ends_with("No boat can moor in the reeds.")
+    expect answers("lake 6\nmoor a f2").ends_with("No boat can moor in the reeds.")
     expect answers("moor a c2\nmoor b c2").ends_with("Ada is already moored there.")
     expect answers("moor a c2 8") == "This tune's beats are 0 to 7."
   })
