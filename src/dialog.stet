@@ -17,12 +17,12 @@ const rules = """
   full song's delay counts as none. Every listener must hear the voices begin a
   whole number of phrases apart, with no two on the same phrase.
 
-  On the map, . is open water, , is reeds, # is land and a digit is a listener.
-  Below it, each listener's row shows the beat on which they hear each voice begin.
+  On the map:   . open water   , reeds   # land   1 a listener   A Ada's boat
+  Under it, a row for each listener shows the beat on which each voice begins.
   """
 
 pub fn welcome(game: Game) -> List<Text> {
-  ["A ROUND ACROSS THE LAKE", "", rules, "Type a command such as `moor a c2 0`, or `help`.", ""]
+  ["A ROUND ACROSS THE LAKE", "", rules, "", "Type a command such as `moor a c2 0`, or `help`.", ""]
     + introduction(game)
 }
 
