@@ -4,3 +4,19 @@ set -eu
 
 printf 'moor a c2 0\nmoor b d2 3\nquit\n' | "$PROGRAM" > out
 grep -q 'The round falls into step' out
+
+# A line of 20 MB, and one that isn't UTF-8, are refused like any other, and play goes on.
+{
+  head -c 20000000 /dev/zero | tr '\0' x
+  printf '\nmoor \377\376 c2\nmoor a c2 0\nmoor b d2 3'
+} | "$PROGRAM" > out
+grep -q "That isn't a command" out
+grep -q 'Name a singer' out
+grep -q 'The round falls into step' out
+
+# A long sitting on the largest lake, which asks for the costliest answer each time.
+{
+  printf 'lake 8\nmoor a h4 0\nmoor b k4 6\nmoor c n4 12\nmoor d m7 13\n'
+  yes 'mend e' | head -n 5000
+} | "$PROGRAM" > out
+test "$(grep -c "could mend Eli's voice" out)" = 5000
