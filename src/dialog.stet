@@ -22,8 +22,8 @@ const rules = """
   """
 
 pub fn welcome(game: Game) -> List<Text> {
-  ["A ROUND ACROSS THE LAKE", "", rules, "", "Type a command such as `moor a c2 0`, or `help`.", ""]
-    + introduction(game)
+  first_steps = "Try `moor a c2 0` to moor Ada, `mend b` to see where Ben could go, or `help`."
+  ["A ROUND ACROSS THE LAKE", "", rules, "", first_steps, ""] + introduction(game)
 }
 
 // Carries out one line of input.
