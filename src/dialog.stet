@@ -103,7 +103,7 @@ fn shading_key(round: Round, singer: Singer) -> List<Text> {
     none => "{name} can't stay at {boat.spot.name()}."
   }
 
-  ["* works on beat {boat.start}, and + on another starting beat. {own}"]
+  ["* works on beat {boat.start}, and + on another starting beat.", own]
 }
 
 fn lake_list(game: Game) -> List<Text> {

@@ -89,6 +89,7 @@ fn check_scene(model: Model, lines: [Text]) {
 }
 
 fn check_shading(model: Model, singer: Int, lines: [Text]) {
+  expect lines.all(line => line.size <= 80)
   var count = 0
   for row, grounds in model.lake.rows {
     for column in 0..grounds.size {

@@ -42,7 +42,8 @@ test "mend shades the moorings that could mend a voice" with scenarios {
        5  # # # # . + # # #
        6  # # # # # # # # #
 
-      * works on beat 4, and + on another starting beat. Ben can't stay at e3.
+      * works on beat 4, and + on another starting beat.
+      Ben can't stay at e3.
       """)
   })
 }
