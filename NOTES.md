@@ -20,3 +20,23 @@
 5. A move changes only the boat that I named, and one that's refused changes nothing.
 6. Every lake can be won.
 7. Nothing that I type crashes the game.
+
+## Other rules
+- A lake has one singer for each phrase of its tune. Beats are numbered from 0.
+- `moor` without a beat keeps the boat's beat, or uses 0 if it was ashore. A beat outside the tune
+  is refused, and not wrapped around.
+- A listener's row says "in harmony" when at least two boats are out and that listener finds no
+  fault with them, even if others are ashore.
+- Early and late are counted in beats to the nearest whole phrase, and are late on a tie. They're
+  measured against the voice that most others are in step with, or the first such voice.
+- A cell of a listener's row has room for two letters. Three or more voices on one beat show as `A&`.
+- The shading is shown once, when it's asked for. It never names a new beat, which is the player's
+  to work out. A boat's own mooring counts among those that could mend it.
+- Any lake can be visited at any time. Each keeps its boats, and stays marked as won, until the game
+  ends. Nothing is saved.
+- After the first three lakes, no win sounds the same on every shore.
+- Commands may be in either case, and blank lines are ignored. A mistake is answered with one line on
+  standard output, and play goes on.
+- `quit` or the end of the input ends the game with exit code 0, won or not. An unknown argument, or
+  input that can't be read, ends it with 2.
+- The game's answers fit in 80 columns.
