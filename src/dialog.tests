@@ -106,7 +106,12 @@ fn check_shading(model: Model, singer: Int, lines: [Text]) {
 }
 
 type Nudge = Int where -3 <= it <= 3
-type Step = move(Singer, Nudge, Nudge, Nudge) | lift(Singer) | restore(Singer)
+
+type Step =
+  | move(Singer, Nudge, Nudge, Nudge)
+  | shift(Singer, Nudge)
+  | lift(Singer)
+  | restore(Singer)
 
 // The steps stray from a win and return to it, since boats that are moored at random seldom agree.
 test "what's printed matches the model" (pick: u8, steps: List<Step>) {
@@ -121,6 +126,10 @@ test "what's printed matches the model" (pick: u8, steps: List<Step>) {
     (who, target): (Singer, Voice?) = match step {
       :restore(who) => (who, some(solution[who % solution.size]))
       :lift(who) => (who, none)
+      :shift(who, later) => {
+        from = model.voices[who % solution.size] else solution[who % solution.size]
+        (who, some(Voice { ..from, start: from.start + later }))
+      }
       :move(who, across, down, later) => {
         from = model.voices[who % solution.size] else solution[who % solution.size]
         to = Voice { column: from.column + across, row: from.row + down, start: from.start + later }
