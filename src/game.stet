@@ -22,8 +22,73 @@ pub fn Game.new() -> Game {
 
 pub fn Game.round(self) -> read Round { @rounds[@current] }
 
+// Whether the rules allow a command now.
+pub spec fn Game.allows(self, command: Command) -> Bool {
+  round = @rounds[@current]
+  beats = round.lake.tune.beats()
+  match command {
+    :moor(singer, spot, start) => singer < round.boats.size
+      and round.is_free_for(singer, spot)
+      and if start is some(beat) { 0 <= beat < beats }
+    :beat(singer, beat) => is_moored(round, singer) and 0 <= beat < beats
+    :lift(singer) => is_moored(round, singer)
+    :mend(singer) => singer < round.boats.size
+    :lake(number) => 1 <= number <= @rounds.size
+    :next => @current < @rounds.size - 1
+    :clear | :look | :lakes | :help | :quit => true
+  }
+}
+
+spec fn is_moored(round: Round, singer: Singer) -> Bool {
+  singer < round.boats.size and round.boats[singer] is not none
+}
+
+// All that an allowed command does to the boats, and to which lake the player is on.
+pub spec fn is_carried_out(command: Command, before: Game, after: Game) -> Bool {
+  here = before.current
+  after.current == destination(command, here)
+    and after.rounds.size == before.rounds.size
+    and boats_obey(command, before.rounds[here], after.rounds[here])
+    and every other in 0..before.rounds.size {
+      other == here or after.rounds[other] == before.rounds[other]
+    }
+}
+
+spec fn destination(command: Command, here: Int) -> Int {
+  match command {
+    :lake(number) => number - 1
+    :next => here + 1
+    else => here
+  }
+}
+
+// What a command does on the lake where it's given.
+spec fn boats_obey(command: Command, before: Round, after: Round) -> Bool {
+  match command {
+    :moor(singer, spot, start) => after.is_unchanged_but_for(singer, before)
+      and singer < after.boats.size
+      and after.boats[singer] is some(boat)
+      and boat.spot == spot
+      and boat.start == match (start, before.boats[singer]) {
+        (some(beat), _) => beat
+        (none, some(was)) => was.start
+        (none, none) => 0
+      }
+    :beat(singer, beat) => after.is_unchanged_but_for(singer, before)
+      and singer < after.boats.size
+      and after.boats[singer] is some(boat)
+      and boat.spot == before.boats[singer]?.spot
+      and boat.start == beat
+    :lift(singer) => after.is_unchanged_but_for(singer, before) and not is_moored(after, singer)
+    :clear => after.lake == before.lake and every entry in after.boats { entry is none }
+    :mend(_) | :look | :lakes | :lake(_) | :next | :help | :quit => after == before
+  }
+}
+
 // Fails with an Objection or a Refusal. The commands that only show something do nothing here.
 pub fn Game.apply(edit self, command: Command) {
+  claim succeeds == (old self).allows(command)
+  claim if succeeds { is_carried_out(command, old self, self) }
   claim if fails { self == old self }
 
   match command {
