@@ -12,10 +12,28 @@ pub type Game {
   pub readonly current: Size,
 }
   claim @current < @rounds.size and @won.size == @rounds.size
+  // No win goes unmarked.
+  claim every index in 0..@rounds.size {
+    if hearing.wins(@rounds[index]) { @won[index] }
+  }
+  claim every pub method { keeps_score(old self, self) }
+
+// A lake is marked exactly if it was marked before, or its boats now win.
+pub spec fn keeps_score(before: Game, after: Game) -> Bool {
+  after.won.size == before.won.size and every index in 0..after.won.size {
+    after.won[index] == (before.won[index] or hearing.wins(after.rounds[index]))
+  }
+}
 
 pub type Objection = not_singing | ashore(Singer) | no_such_lake | no_next_lake
 
 pub fn Game.new() -> Game {
+  claim result.current == 0 and not result.won.has(true)
+  claim result.rounds.size == lakes.all.size
+  claim every index, round in result.rounds {
+    round.lake == lakes.all[index] and every entry in round.boats { entry is none }
+  }
+
   rounds = lakes.all.map(lake => Round(lake))
   Game { won: List.filled(rounds.size, false), rounds, current: 0 }
 }
@@ -129,5 +147,5 @@ fn Game.moor(edit self, singer: Singer, spot: Spot, beat: Int) {
 
   start = Beat.of(beat) else fail Refusal.no_such_beat
   @rounds[@current].moor(singer, Boat { spot, start })
-  if hearing.is_won(@round()) { @won[@current] = true }
+  if hearing.is_won(@rounds[@current]) { @won[@current] = true }
 }
