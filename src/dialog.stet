@@ -3,7 +3,7 @@ import ./cast
 import ./chart
 import ./command { Command, Misread, Verb }
 import ./finale
-import ./game { Game, Objection }
+import ./game { Game, Objection, is_carried_out, keeps_score }
 import ./hearing
 import ./mending
 import ./report
@@ -28,6 +28,19 @@ pub fn welcome(game: Game) -> List<Text> {
 
 // Carries out one line of input.
 pub fn respond(edit game: Game, line: Str) -> Reply {
+  // A command that the rules allow is carried out, and any other line changes nothing.
+  claim if command.parse(line) returns some(typed) and (old game).allows(typed) {
+    is_carried_out(typed, old game, game)
+  } else {
+    game == old game and if result is :say(lines) { lines.size == 1 }
+  }
+
+  claim keeps_score(old game, game)
+
+  // Only `quit` ends the sitting, and only a blank line goes unanswered.
+  claim (result is :leave) == (command.parse(line) returns some(:quit))
+  claim (result is :ignore) == (command.parse(line) returns none)
+
   command = (command.parse(line) catch e { return :say([misread_message(e)]) }) else return :ignore
   game.apply(command) catch e {
     message = match e {
