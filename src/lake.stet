@@ -73,6 +73,12 @@ pub fn Lake.squares(self) -> List<Spot> {
 
 // Returns none for a spot that's off the map.
 pub fn Lake.ground_at(self, spot: Spot) -> Ground? {
+  claim if spot.row < @rows.size and spot.column < @rows[spot.row].size {
+    result == @rows[spot.row][spot.column]
+  } else {
+    result is none
+  }
+
   grounds = try @rows.get(spot.row)
   grounds.get(spot.column)
 }

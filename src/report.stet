@@ -83,7 +83,7 @@ fn out_of_step(tune: Tune, heard: [Entry]) -> Text? {
 // early.
 fn slip(tune: Tune, lead: Entry, entry: Entry) -> Int {
   claim (entry.beat - lead.beat - result) % tune.phrase_beats == 0
-  claim 2 * result.abs() <= tune.phrase_beats
+  claim -tune.phrase_beats < 2 * result <= tune.phrase_beats  // So a tie counts as late.
 
   late = (entry.beat - lead.beat).floor_mod(tune.phrase_beats)
   if 2 * late <= tune.phrase_beats { late } else { late - tune.phrase_beats }

@@ -36,6 +36,12 @@ pub fn Round.new(take lake: Lake) -> Round {
 }
 
 pub fn Round.singer_at(self, spot: Spot) -> Singer? {
+  claim if result is some(singer) {
+    singer < @boats.size and @boats[singer]?.spot == spot
+  } else {
+    every entry in @boats { entry?.spot != spot }
+  }
+
   try @boats.find_where(entry => entry?.spot == spot)
 }
 
@@ -48,6 +54,15 @@ pub spec fn Round.is_free_for(self, singer: Int, spot: Spot) -> Bool {
 // Why a singer can't moor at a spot, or none if they can.
 pub fn Round.obstacle(self, singer: Singer, spot: Spot) -> Refusal? {
   claim (result is none) == @is_free_for(singer, spot)
+  claim if result is some(refusal) {
+    match refusal {
+      :off_the_map => @lake.ground_at(spot) is none
+      :on_land => @lake.ground_at(spot) == :land
+      :in_reeds => @lake.ground_at(spot) == :reeds
+      :taken_by(other) => other != singer and @singer_at(spot) == other
+      :no_such_beat => false
+    }
+  }
 
   match @lake.ground_at(spot) else return :off_the_map {
     :land => :on_land

@@ -11,7 +11,11 @@ pub data Tune { phrases: Phrases, phrase_beats: PhraseBeats }
 pub type Blend = harmony | same_phrase | out_of_step
 
 // The length of the whole song. Its beats are numbered from 0.
-pub fn Tune.beats(self) -> Int { @phrases * @phrase_beats }
+pub fn Tune.beats(self) -> Int {
+  claim result == @phrases * @phrase_beats  // Other claims call this, and would share a slip in it.
+
+  @phrases * @phrase_beats
+}
 
 // The beat of the tune that's playing at a time, which may be several songs later.
 pub fn Tune.beat_at(self, time: Size) -> Size {
