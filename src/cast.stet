@@ -17,7 +17,11 @@ pub fn singer_called(word: Str) -> Singer? {
 }
 
 // Listeners are counted from 0 here, and from 1 on the map.
-pub fn listener_name(index: Size) -> Str { listeners[index] }
+pub fn listener_name(index: Size) -> Str {
+  require index < listeners.size
+
+  listeners[index]
+}
 
 expect singer_called(each("c", "C", "cleo", "Cleo")) == 2
 expect singer_called(each("", "cl", "f")) is none

@@ -6,10 +6,15 @@ import ./round { Round, Singer }
 
 // If a singer is chosen, the moorings that could mend their voice are shaded.
 pub fn draw(round: Round, chosen: Singer? = none) -> List<Text> {
+  require if chosen is some(singer) { singer < round.boats.size }
+
   side_by_side(map_lines(round, chosen), boat_lines(round))
 }
 
 fn map_lines(round: Round, chosen: Singer?) -> List<Text> {
+  require if chosen is some(singer) { singer < round.boats.size }
+  claim not result.is_empty()
+
   var heading = "   "
   for column in 0..round.lake.rows[0].size { heading.add(" {column_letter(column)}") }
   var lines: List<Text> = [heading]
@@ -23,6 +28,9 @@ fn map_lines(round: Round, chosen: Singer?) -> List<Text> {
 }
 
 fn symbol(round: Round, chosen: Singer?, spot: Spot) -> Text {
+  require if chosen is some(singer) { singer < round.boats.size }
+  proved require round.lake.ground_at(spot) is not none
+
   if round.singer_at(spot) is some(singer) { return cast.letter(singer) }
   if round.lake.listeners.find(spot) is some(index) { return "{index + 1}" }
   if chosen is some(singer) and mending.shade(round, singer, spot) is some(shade) {
@@ -56,6 +64,8 @@ fn boat_lines(round: Round) -> List<Text> {
 }
 
 fn side_by_side(left: [Text], right: [Text]) -> List<Text> {
+  require not left.is_empty()
+
   width = left[0].size + 3
   List.filled_by(max(left.size, right.size), at => {
     line = (left.get(at) else "").pad_end(width) + (right.get(at) else "")

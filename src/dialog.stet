@@ -40,6 +40,7 @@ pub fn respond(edit game: Game, line: Str) -> Reply {
   // Only `quit` ends the sitting, and only a blank line goes unanswered.
   claim (result is :leave) == (command.parse(line) returns some(:quit))
   claim (result is :ignore) == (command.parse(line) returns none)
+  claim terminates
 
   command = (command.parse(line) catch e { return :say([misread_message(e)]) }) else return :ignore
   game.apply(command) catch e {
@@ -81,6 +82,8 @@ fn scene(game: Game) -> List<Text> {
 }
 
 fn congratulations(game: Game) -> List<Text> {
+  proved require hearing.is_won(game.round())
+
   ["The round falls into step on every shore. As Ada begins, they hear:", ""]
     + finale.song(game.round())
     + ["", where_next(game)]
@@ -93,6 +96,8 @@ fn where_next(game: Game) -> Text {
 }
 
 fn shading(round: Round, singer: Singer) -> List<Text> {
+  require singer < round.boats.size
+
   name = cast.singer_name(singer)
   shades = round.lake.squares().filter_map(spot => mending.shade(round, singer, spot))
   if shades.is_empty() {
@@ -108,6 +113,8 @@ fn shading(round: Round, singer: Singer) -> List<Text> {
 
 // The singer's letter hides the shade of their own mooring, so that's put into words.
 fn shading_key(round: Round, singer: Singer) -> List<Text> {
+  require singer < round.boats.size
+
   name = cast.singer_name(singer)
   boat = round.boats[singer] else return ["+ works, if you find the right starting beat."]
   own = match mending.shade(round, singer, boat.spot) {

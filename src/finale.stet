@@ -32,6 +32,8 @@ pub fn song(round: Round) -> List<Text> {
 }
 
 fn phrase_heard(round: Round, singer: Size, listener: Spot) -> Size {
+  proved require singer < round.boats.size, hearing.wins(round)
+
   (some(first), some(boat)) = (round.boats[0], round.boats[singer]) else panic("a boat is ashore")
   tune = round.lake.tune
   head_start = entry_beat(tune, first, listener) - entry_beat(tune, boat, listener)

@@ -2,7 +2,10 @@
 import ./tune { Tune }
 
 // Columns are named by the letters a to z, and no map has more rows than that either.
-pub type Coordinate = Int where 0 <= it < 26
+const max_side = 26
+const max_listeners = 5  // Only this many have names.
+
+pub type Coordinate = Int where 0 <= it < max_side
 
 // A square of the grid, counted from the top left.
 pub data Spot { column: Coordinate, row: Coordinate }
@@ -16,6 +19,9 @@ pub data Lake {
   rows: List<List<Ground>>,
   listeners: List<Spot>,
 }
+  where 1 <= rows.size <= max_side,
+    every grounds in rows { grounds.size <= max_side },
+    listeners.size <= max_listeners
 
 pub fn column_letter(column: Coordinate) -> Char { Char(u8(Int('a') + column)) }
 

@@ -28,6 +28,8 @@ fn play() {
 }
 
 fn main() -> u8 {
+  claim never panics
+
   _ = cli.read<Options>("round") catch e { return cli.report(e) }
   play() catch e { return io.report(2, "round: {e}") }
   0
