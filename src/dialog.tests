@@ -2,7 +2,7 @@
 import ./helpers { solutions }
 import ./lake
 import ./lakes
-import ./model { Model, Voice }
+import ./model { Model, Request, Sitting, Voice }
 
 fn said(edit game: Game, line: Str) -> List<Text> {
   :say(lines) = respond(edit game, line) else panic("no answer")
@@ -10,7 +10,6 @@ fn said(edit game: Game, line: Str) -> List<Text> {
 }
 
 fn check_scene(model: Model, lines: [Text]) {
-  expect lines.all(line => line.size <= 80)
   expect lines.any(line => line.contains("falls into step")) == model.is_won()
   heading = lines.find_where(line => line.starts_with("Beat"))
   expect (heading is none) == model.voices.all(voice => voice is none)
@@ -32,7 +31,6 @@ fn check_scene(model: Model, lines: [Text]) {
 }
 
 fn check_shading(model: Model, singer: Int, lines: [Text]) {
-  expect lines.all(line => line.size <= 80)
   var count = 0
   for row, grounds in model.lake.rows {
     for column in 0..grounds.size {
@@ -48,52 +46,134 @@ fn check_shading(model: Model, singer: Int, lines: [Text]) {
   expect lines[0].starts_with(if count == 0 { "No mooring" } else { "{count} mooring" })
 }
 
-type Nudge = Int where -3 <= it <= 3
+fn check_introduction(sitting: Sitting, lines: [Text]) {
+  model = sitting.here()
+  tune = model.lake.tune
+  expect lines == [
+    "Lake {sitting.current + 1} of {sitting.models.size}: {model.lake.name}",
+    "The tune has {tune.phrases} phrases of {tune.phrase_beats} beats, so it repeats every {model.length()}.",
+    model.lake.advice,
+    "",
+  ]
+}
 
+fn check_lake_list(sitting: Sitting, lines: [Text]) {
+  expect lines.size == sitting.models.size
+  for index, model in sitting.models {
+    marker = if index == sitting.current { ">" } else { " " }
+    expect lines[index].starts_with("{marker} {index + 1} {model.lake.name} ")
+    expect lines[index].contains(
+      " {model.voices.size} singers, {model.lake.listeners.size} listener"
+    )
+    expect lines[index].ends_with(", won") == sitting.won.has(index)
+  }
+}
+
+// The game and the model, which are given the same requests.
+type Trial { game: Game, sitting: Sitting }
+
+fn Trial.new() -> Trial { Trial { game: Game(), sitting: Sitting() } }
+
+// Types a request, and checks the answer to it.
+fn Trial.ask(edit self, request: Request) {
+  lines = said(edit @game, request.line().lower_ascii())
+  expect lines.all(line => line.size <= 80)
+  objections = @sitting.objections(request)
+  if not objections.is_empty() {
+    expect lines.size == 1 and objections.has(lines[0])
+    return
+  }
+
+  @sitting.carry_out(request)
+  match request {
+    :moor(_, _, _, _) | :beat(_, _) | :lift(_) | :clear => check_scene(@sitting.here(), lines)
+    :mend(singer) => check_shading(@sitting.here(), singer, lines)
+    :lakes => check_lake_list(@sitting, lines)
+    :look | :lake(_) | :next => {
+      check_introduction(@sitting, lines[..4])
+      check_scene(@sitting.here(), lines[4..])
+    }
+  }
+}
+
+type Nudge = Int where -3 <= it <= 3
+type LakeNumber = Int where -1 <= it <= 10
+
+// Moves are measured from where a boat is, or from its place in the known win if it's ashore.
 type Step =
-  | move(Singer, Nudge, Nudge, Nudge)
-  | shift(Singer, Nudge)
-  | lift(Singer)
-  | restore(Singer)
+  | move(across: Nudge, down: Nudge, later: Nudge)
+  | shift(later: Nudge)
+  | move_without_beat(across: Nudge, down: Nudge)
+  | beat(later: Nudge)
+  | skip_phrases(Nudge)
+  | lift
+  | restore
+  | restore_all
+  | clear
+  | lake(LakeNumber)
+  | next
+  | name_a_stranger
+
+// A singer's place in the known way to win this lake.
+fn Trial.home(self, singer: Size) -> Voice {
+  boat = solutions[@sitting.current][singer]
+  Voice { column: boat.spot.column, row: boat.spot.row, start: boat.start }
+}
+
+fn Trial.restore(edit self, singer: Size) {
+  home = @home(singer)
+  @ask(:moor(singer, home.column, home.row, home.start))
+}
+
+fn Trial.restore_all(edit self) {
+  for singer in 0..@sitting.here().voices.size { @restore(singer) }
+}
+
+// Takes a step, and then looks at all that it may have changed.
+fn Trial.play(edit self, who: Singer, step: Step) {
+  model = @sitting.here()
+  singer = who % model.voices.size
+  from = model.voices[singer] else @home(singer)
+  match step {
+    :move(across, down, later) =>
+      @ask(:moor(singer, from.column + across, from.row + down, from.start + later))
+    :shift(later) => @ask(:moor(singer, from.column, from.row, from.start + later))
+    :move_without_beat(across, down) =>
+      @ask(:moor(singer, from.column + across, from.row + down, none))
+    :beat(later) => @ask(:beat(singer, from.start + later))
+    :skip_phrases(count) => {
+      start = from.start + count * model.lake.tune.phrase_beats
+      @ask(:beat(singer, start.floor_mod(model.length())))
+    }
+    :lift => @ask(:lift(singer))
+    :restore => @restore(singer)
+    :restore_all => @restore_all()
+    :clear => @ask(:clear)
+    :lake(number) => @ask(:lake(number))
+    :next => @ask(:next)
+    :name_a_stranger => if who >= model.voices.size {
+      @ask(:moor(who, from.column, from.row, 0))
+      @ask(:beat(who, 0))
+      @ask(:lift(who))
+      @ask(:mend(who))
+    }
+  }
+
+  @ask(:mend(who % @sitting.here().voices.size))
+  @ask(:lakes)
+  @ask(:look)
+}
 
 // The steps stray from a win and return to it, since boats that are moored at random seldom agree.
-test "what's printed matches the model" (pick: u8, steps: List<Step>) {
+test "what's printed matches the model" (pick: u8, steps: List<(Singer, Step)>) {
   index = Int(pick) % lakes.all.size
-  solution = solutions[index].map(boat => {
-    Voice { column: boat.spot.column, row: boat.spot.row, start: boat.start }
-  })
+  var trial = Trial()
+  trial.ask(:lake(index + 1))
+  for singer in 0..solutions[index].size { trial.play(singer, :restore) }
+  for (who, step) in steps { trial.play(who, step) }
 
-  var model = Model { lake: lakes.all[index], voices: solution.map(_ => none) }, game = Game()
-  _ = said(edit game, "lake {index + 1}")
-  for step in List<Step>.filled_by(solution.size, singer => :restore(singer)) + steps {
-    (who, target): (Singer, Voice?) = match step {
-      :restore(who) => (who, some(solution[who % solution.size]))
-      :lift(who) => (who, none)
-      :shift(who, later) => {
-        from = model.voices[who % solution.size] else solution[who % solution.size]
-        (who, some(Voice { ..from, start: from.start + later }))
-      }
-      :move(who, across, down, later) => {
-        from = model.voices[who % solution.size] else solution[who % solution.size]
-        to = Voice { column: from.column + across, row: from.row + down, start: from.start + later }
-        (who, some(to))
-      }
-    }
-
-    singer = who % solution.size
-    letter = "abcde"[singer..singer + 1]
-    if target is some(voice) {
-      square = "{Char(u8(Int('a') + voice.column))}{voice.row + 1}"
-      _ = said(edit game, "moor {letter} {square} {voice.start}")
-      if model.allows(singer, voice) { model.voices[singer] = voice }
-    } else {
-      _ = said(edit game, "lift {letter}")
-      model.voices[singer] = none
-    }
-
-    check_scene(model, said(edit game, "look"))
-    check_shading(model, singer, said(edit game, "mend {letter}"))
-  }
+  // Every lake is as it was left.
+  for number in 1..=lakes.all.size { trial.ask(:lake(number)) }
 }
 
 type Word = singer(Singer) | square(lake.Spot) | number(Int) | other(Text)

@@ -1,5 +1,8 @@
 // A slow, plain model of the game, which listens to the song and uses none of the game's rules.
 import ./lake { Lake }
+import ./lakes
+
+pub const singer_names = ["Ada", "Ben", "Cleo", "Dev", "Eli"]
 
 pub data Voice { column: Int, row: Int, start: Int }
 
@@ -28,7 +31,7 @@ fn Model.agree(self, one: Voice, other: Voice) -> Bool {
   true
 }
 
-pub fn Model.allows(self, singer: Int, voice: Voice) -> Bool {
+fn Model.allows(self, singer: Int, voice: Voice) -> Bool {
   if @lake.rows.get(voice.row)?.get(voice.column) != :water { return false }
   0 <= voice.start < @length()
     and @others(singer).all(other => (other.column, other.row) != (voice.column, voice.row))
@@ -59,4 +62,126 @@ pub fn Model.shade(self, singer: Int, column: Int, row: Int) -> u8? {
   }
 
   none
+}
+
+// A square's name. One that's above or left of the map gets a name that the game can't read.
+pub fn square(column: Int, row: Int) -> Text { "{Char(u8(Int('a') + column))}{row + 1}" }
+
+// What a player asks for. Singers, columns and rows are counted from 0, and lakes from 1.
+pub type Request =
+  | moor(singer: Size, column: Int, row: Int, start: Int?)
+  | beat(singer: Size, start: Int)
+  | lift(singer: Size)
+  | mend(singer: Size)
+  | clear
+  | look
+  | lakes
+  | lake(number: Int)
+  | next
+
+pub fn Request.line(self) -> Text {
+  match self {
+    :moor(singer, column, row, start) => {
+      beat = start.map(number => " {number}") else ""
+      "moor {initial(singer)} {square(column, row)}{beat}"
+    }
+    :beat(singer, start) => "beat {initial(singer)} {start}"
+    :lift(singer) => "lift {initial(singer)}"
+    :mend(singer) => "mend {initial(singer)}"
+    :clear => "clear"
+    :look => "look"
+    :lakes => "lakes"
+    :lake(number) => "lake {number}"
+    :next => "next"
+  }
+}
+
+pub fn initial(singer: Int) -> Str { "ABCDE"[singer..singer + 1] }
+
+pub data Sitting { models: List<Model>, won: Set<Int> = Set(), current: Int = 0 }
+
+pub fn Sitting.new() -> Sitting {
+  Sitting {
+    models: lakes.all.map(lake => Model {
+      lake,
+      voices: List<Voice?>.filled(lake.tune.phrases, none),
+    }),
+  }
+}
+
+pub fn Sitting.here(self) -> read Model { @models[@current] }
+
+// Every true reason to refuse a request. No rule says which of them the game gives.
+pub fn Sitting.objections(self, request: Request) -> List<Text> {
+  model = @here()
+  if request is :moor(singer, _, _, _) | :beat(singer, _) | :lift(singer) | :mend(singer) {
+    if singer >= model.voices.size {
+      return ["Only A to {initial(model.voices.size - 1)} sing on this lake."]
+    }
+  }
+
+  match request {
+    :beat(singer, _) | :lift(singer) if model.voices[singer] is none => [
+      "{singer_names[singer]} is ashore.",
+    ]
+    :moor(singer, column, row, start) =>
+      model.square_objections(singer, column, row) + model.beat_objections(start else 0)
+    :beat(_, start) => model.beat_objections(start)
+    :lake(number) if @models.get(number - 1) is none => [
+      "The lakes are numbered 1 to {@models.size}.",
+    ]
+    :next if @models.get(@current + 1) is none => [
+      "This is the last lake. Type `lakes` to see the others.",
+    ]
+    else => []
+  }
+}
+
+fn Model.square_objections(self, singer: Int, column: Int, row: Int) -> List<Text> {
+  if column < 0 or row < 0 {
+    return ["Type `moor SINGER SQUARE [BEAT]` to moor or move a boat, as in: moor a c2 0."]
+  }
+
+  if @owner(column, row) is some(other) and other != singer {
+    return ["{singer_names[other]} is already moored there."]
+  }
+
+  match @lake.rows.get(row)?.get(column) {
+    none => ["That square is off the map."]
+    some(:land) => ["That square is dry land."]
+    some(:reeds) => ["No boat can moor in the reeds."]
+    some(:water) => []
+  }
+}
+
+fn Model.beat_objections(self, start: Int) -> List<Text> {
+  if 0 <= start < @length() { [] } else { ["This tune's beats are 0 to {@length() - 1}."] }
+}
+
+// Whose boat is on a square.
+fn Model.owner(self, column: Int, row: Int) -> Int? {
+  try @voices.find_where(
+    entry => entry is some(voice) and (voice.column, voice.row) == (column, row)
+  )
+}
+
+// Carries out a request to which there's no objection.
+pub fn Sitting.carry_out(edit self, request: Request) {
+  edit voices = @models[@current].voices
+  match request {
+    :moor(singer, column, row, start) => {
+      var voice = Voice { column, row, start: 0 }
+      if voices[singer] is some(was) { voice.start = was.start }
+      if start is some(beat) { voice.start = beat }
+      voices[singer] = voice
+    }
+    :beat(singer, start) => if edit voices[singer] is some(voice) { voice.start = start }
+    :lift(singer) => voices[singer] = none
+    :clear => for edit voice in voices { voice = none }
+    :lake(number) => @current = number - 1
+    :next => @current += 1
+    :mend(_) | :look | :lakes => {}
+  }
+
+  if @here().is_won() { @won.add(@current) }
 }
