@@ -2,32 +2,60 @@
 import ./helpers { solutions }
 import ./lake
 import ./lakes
-import ./model { Model, Request, Sitting, Voice }
+import ./model { Model, Request, Sitting, Voice, listener_names }
 
 fn said(edit game: Game, line: Str) -> List<Text> {
   :say(lines) = respond(edit game, line) else panic("no answer")
   lines
 }
 
+// The widths of columns are left to the tests that show a whole answer.
+fn squeezed(line: Str) -> Text { line.words().list().join(" ") }
+
+fn paragraphs(lines: [Text]) -> List<List<Text>> {
+  lines.split_where(line => line.is_empty()).map(part => copy part)
+}
+
 fn check_scene(model: Model, lines: [Text]) {
   expect lines.any(line => line.contains("falls into step")) == model.is_won()
-  heading = lines.find_where(line => line.starts_with("Beat"))
-  expect (heading is none) == model.voices.all(voice => voice is none)
-  top = heading else return
-  for listener in 0..model.lake.listeners.size {
-    cells = lines[top + 1 + listener][10..].words().filter(word => word != "|")
-    for time in 0..model.length() {
-      var letters = ""
-      for singer, entry in model.voices {
-        if entry is some(voice) and model.position(voice, listener, time) == 0 {
-          letters.push("ABCDE"[singer])
-        }
-      }
-
-      if letters.size > 2 { letters = "{letters[..1]}&" }
-      expect cells[time] == if letters.is_empty() { "." } else { letters[..] }
-    }
+  parts = paragraphs(lines)
+  if model.voices.all(voice => voice is none) {
+    expect parts.size == 1
+    return
   }
+
+  check_rows(model, parts[1])
+  if not model.is_won() { check_complaints(model, parts[2..]) }
+}
+
+fn check_rows(model: Model, lines: [Text]) {
+  expect lines.size == 1 + model.lake.listeners.size
+  expect squeezed(lines[0]) == "Beat " + in_phrases(model, time => "{time}")
+  for listener, line in lines[1..] {
+    cells = in_phrases(model, time => match model.beginning(listener, time)[..] {
+      [] => "."
+      [only] => only
+      [first, second] => first + second
+      [first, ..] => "{first}&"
+    })
+
+    praise = if model.is_pleased(listener) { " in harmony" } else { "" }
+    expect squeezed(line) == "{listener + 1} {listener_names[listener]} {cells}{praise}"
+  }
+}
+
+fn in_phrases(model: Model, cell: fn(Int) -> Text) -> Text {
+  cells = List.filled_by(model.length(), time => cell(time))
+  cells.chunks(model.lake.tune.phrase_beats).map(phrase => phrase.join(" ")).join(" | ")
+}
+
+fn check_complaints(model: Model, parts: [List<Text>]) {
+  var expected = List<Text>()
+  for listener in 0..model.lake.listeners.size {
+    expected += model.complaints(listener).map(fault => "{listener_names[listener]}: {fault}.")
+  }
+
+  if expected.is_empty() { expect parts.is_empty() } else { expect parts == [expected] }
 }
 
 fn check_shading(model: Model, singer: Int, lines: [Text]) {

@@ -3,6 +3,7 @@ import ./lake { Lake }
 import ./lakes
 
 pub const singer_names = ["Ada", "Ben", "Cleo", "Dev", "Eli"]
+pub const listener_names = ["Miller", "Angler", "Shepherd", "Hermit", "Heron"]
 
 pub data Voice { column: Int, row: Int, start: Int }
 
@@ -62,6 +63,77 @@ pub fn Model.shade(self, singer: Int, column: Int, row: Int) -> u8? {
   }
 
   none
+}
+
+// The singers who are out on the lake, in order.
+fn Model.moored(self) -> List<(Int, Voice)> {
+  var found = List<(Int, Voice)>()
+  for singer, entry in @voices {
+    if entry is some(voice) { found.push((singer, voice)) }
+  }
+
+  found
+}
+
+// The initials of the singers whom a listener hears begin at some time.
+pub fn Model.beginning(self, listener: Size, time: Int) -> List<Text> {
+  @moored()
+    .filter(((_, voice)) => @position(voice, listener, time) == 0)
+    .map(((singer, _)) => copy initial(singer))
+}
+
+pub fn Model.is_pleased(self, listener: Size) -> Bool {
+  @moored().size >= 2 and @complaints(listener).is_empty()
+}
+
+// The beats that a listener waits, from the start of one of the lead's phrases, for a voice to
+// start one too.
+fn Model.wait(self, listener: Size, lead: Voice, voice: Voice) -> Int {
+  phrase = @lake.tune.phrase_beats
+  var time = 0, waited = 0
+  while @position(lead, listener, time) % phrase != 0 { time += 1 }
+  while @position(voice, listener, time + waited) % phrase != 0 { waited += 1 }
+  waited
+}
+
+// The first of the voices that the most others are in step with.
+fn Model.lead(self, listener: Size) -> (Int, Voice)? {
+  var best: (Int, Voice)? = none, most = 0
+  for (singer, voice) in @moored() {
+    followers = @moored().count(((_, other)) => @wait(listener, voice, other) == 0)
+    if followers > most {
+      best = (singer, voice)
+      most = followers
+    }
+  }
+
+  best
+}
+
+pub fn Model.complaints(self, listener: Size) -> List<Text> {
+  (leader, lead) = @lead(listener) else return []
+  var found = List<Text>(), slips = List<Text>()
+  for (singer, voice) in @moored() {
+    (late, early) = (@wait(listener, lead, voice), @wait(listener, voice, lead))
+    if late == 0 { continue }
+    slips.push("{initial(singer)} is " + if early < late { "{early} early" } else { "{late} late" })
+  }
+
+  if not slips.is_empty() { found.push("against {initial(leader)}, {listed(slips)}") }
+  for time in 0..@length() {
+    together = @beginning(listener, time)
+    if together.size > 1 { found.push("{listed(together)} are on the same phrase") }
+  }
+
+  found
+}
+
+fn listed(items: [Text]) -> Text {
+  match items {
+    [only] => only
+    [first, second] => "{first} and {second}"
+    else => "{items[0]}, {listed(items[1..])}"
+  }
 }
 
 // A square's name. One that's above or left of the map gets a name that the game can't read.
