@@ -2,7 +2,7 @@
 import ./helpers { solutions }
 import ./lake
 import ./lakes
-import ./model { Model, Request, Sitting, Voice, listener_names }
+import ./model { Model, Request, Sitting, Voice, initial, listener_names, singer_names, square }
 
 fn said(edit game: Game, line: Str) -> List<Text> {
   :say(lines) = respond(edit game, line) else panic("no answer")
@@ -19,6 +19,7 @@ fn paragraphs(lines: [Text]) -> List<List<Text>> {
 fn check_scene(model: Model, lines: [Text]) {
   expect lines.any(line => line.contains("falls into step")) == model.is_won()
   parts = paragraphs(lines)
+  check_chart(model, none, parts[0])
   if model.voices.all(voice => voice is none) {
     expect parts.size == 1
     return
@@ -26,6 +27,37 @@ fn check_scene(model: Model, lines: [Text]) {
 
   check_rows(model, parts[1])
   if not model.is_won() { check_complaints(model, parts[2..]) }
+}
+
+fn check_chart(model: Model, chosen: Int?, lines: [Text]) {
+  columns = model.lake.rows[0].size
+  boats = boat_table(model)
+  expect lines.size == 1 + model.lake.rows.size and boats.size < lines.size
+  expect lines[0]
+    == "    " + List.filled_by(columns, column => copy square(column, 0)[..1]).join(" ")
+  for row, line in lines[1..] {
+    symbols = List.filled_by(columns, column => model.symbol(chosen, column, row))
+    map = "{row + 1}  ".pad_start(4) + symbols.join(" ")
+    expect line.first_bytes(map.size) == map
+    expect squeezed(line[map.size..]) == (boats.get(row) else "")
+  }
+}
+
+fn boat_table(model: Model) -> List<Text> {
+  listeners = model.lake.listeners.size
+  numbers = List.filled_by(listeners, listener => "{listener + 1}")
+  var rows: List<Text> = ["Singer At Beat Delay to {numbers.join(" ")}"]
+  for singer, entry in model.voices {
+    name = singer_names[singer]
+    if entry is some(voice) {
+      delays = List.filled_by(listeners, listener => "{model.steps(voice, listener)}")
+      rows.push("{name} {square(voice.column, voice.row)} {voice.start} {delays.join(" ")}")
+    } else {
+      rows.push("{name} ashore")
+    }
+  }
+
+  rows
 }
 
 fn check_rows(model: Model, lines: [Text]) {
@@ -59,19 +91,39 @@ fn check_complaints(model: Model, parts: [List<Text>]) {
 }
 
 fn check_shading(model: Model, singer: Int, lines: [Text]) {
+  name = singer_names[singer]
   var count = 0
   for row, grounds in model.lake.rows {
     for column in 0..grounds.size {
-      expected = model.shade(singer, column, row)
-      if expected is not none { count += 1 }
-      if lines.size == 1 { continue }  // No map is drawn if nothing is shaded.
-      symbol = lines[3 + row][4 + 2 * column]
-      if symbol == "ABCDE"[singer] { continue }
-      expect expected == if symbol is '*' | '+' { symbol } else { none }
+      if model.shade(singer, column, row) is not none { count += 1 }
     }
   }
 
-  expect lines[0].starts_with(if count == 0 { "No mooring" } else { "{count} mooring" })
+  if count == 0 {
+    expect lines
+      == ["No mooring can mend {name}'s voice. Another boat has to move or change its beat."]
+    return
+  }
+
+  parts = paragraphs(lines)
+  expect parts.size == 3
+  moorings = if count == 1 { "mooring" } else { "moorings" }
+  expect parts[0]
+    == ["{count} {moorings} could mend {name}'s voice, if the other boats stay as they are."]
+  check_chart(model, singer, parts[1])
+  expect parts[2] == expected_key(model, singer)
+}
+
+fn expected_key(model: Model, singer: Int) -> List<Text> {
+  voice = model.voices[singer] else return ["+ works, if you find the right starting beat."]
+  (name, place) = (singer_names[singer], square(voice.column, voice.row))
+  staying = match model.shade(singer, voice.column, voice.row) {
+    none => "{name} can't stay at {place}."
+    some('*') => "{name} already fits at {place}."
+    some(_) => "{name} could stay at {place}, on another beat."
+  }
+
+  ["* works on beat {voice.start}, and + on another starting beat.", staying]
 }
 
 fn check_introduction(sitting: Sitting, lines: [Text]) {

@@ -65,6 +65,41 @@ pub fn Model.shade(self, singer: Int, column: Int, row: Int) -> u8? {
   none
 }
 
+// What the map shows at a square, with the shading for a chosen singer.
+pub fn Model.symbol(self, chosen: Int?, column: Int, row: Int) -> Text {
+  if @owner(column, row) is some(singer) { return initial(singer) }
+  if chosen is some(singer) and @shade(singer, column, row) is some(shade) {
+    return "{Char(shade)}"
+  }
+
+  for listener, shore in @lake.listeners {
+    if (shore.column, shore.row) == (column, row) { return "{listener + 1}" }
+  }
+
+  match @lake.rows[row][column] {
+    :water => "."
+    :reeds => ","
+    :land => "#"
+  }
+}
+
+// Walks from a boat to a listener, as a player would with a finger on the map.
+pub fn Model.steps(self, voice: Voice, listener: Size) -> Int {
+  shore = @lake.listeners[listener]
+  var column = voice.column, row = voice.row, steps = 0
+  while column != shore.column or row != shore.row {
+    if column != shore.column {
+      column += (shore.column - column).sign()
+    } else {
+      row += (shore.row - row).sign()
+    }
+
+    steps += 1
+  }
+
+  steps
+}
+
 // The singers who are out on the lake, in order.
 fn Model.moored(self) -> List<(Int, Voice)> {
   var found = List<(Int, Voice)>()
