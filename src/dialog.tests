@@ -16,7 +16,8 @@ fn paragraphs(lines: [Text]) -> List<List<Text>> {
   lines.split_where(line => line.is_empty()).map(part => copy part)
 }
 
-fn check_scene(model: Model, lines: [Text]) {
+fn check_scene(sitting: Sitting, lines: [Text]) {
+  model = sitting.here()
   expect lines.any(line => line.contains("falls into step")) == model.is_won()
   parts = paragraphs(lines)
   check_chart(model, none, parts[0])
@@ -26,7 +27,11 @@ fn check_scene(model: Model, lines: [Text]) {
   }
 
   check_rows(model, parts[1])
-  if not model.is_won() { check_complaints(model, parts[2..]) }
+  if model.is_won() {
+    check_ending(sitting, parts[2..])
+  } else {
+    check_complaints(model, parts[2..])
+  }
 }
 
 fn check_chart(model: Model, chosen: Int?, lines: [Text]) {
@@ -88,6 +93,39 @@ fn check_complaints(model: Model, parts: [List<Text>]) {
   }
 
   if expected.is_empty() { expect parts.is_empty() } else { expect parts == [expected] }
+}
+
+fn check_ending(sitting: Sitting, parts: [List<Text>]) {
+  expect parts.size == 3
+  expect parts[0] == ["The round falls into step on every shore. As Ada begins, they hear:"]
+  check_song(sitting.here(), parts[1])
+  expect parts[2] == [expected_pointer(sitting)]
+}
+
+const verse = [
+  "Lamplight on the water",
+  "Oars are lying still",
+  "Sing, and let it travel",
+  "Over to the mill",
+  "Round and round the hill",
+]
+
+fn check_song(model: Model, lines: [Text]) {
+  listeners = model.lake.listeners.size
+  expect lines.size == 1 + model.lake.tune.phrases
+  expect squeezed(lines[0]) == listener_names[..listeners].join(" ")
+  for phrase, line in lines[1..] {
+    names = List.filled_by(listeners, listener => model.singing(listener, phrase))
+    expect squeezed(line) == "{verse[phrase]} {names.join(" ")}"
+  }
+}
+
+fn expected_pointer(sitting: Sitting) -> Text {
+  waiting =
+    List.filled_by(sitting.models.size, index => index).filter(index => not sitting.won.has(index))
+  first = waiting.min() else return "Every lake has had its song. Good night!"
+  if waiting.has(sitting.current + 1) { return "Type `next` to row on." }
+  "Type `lake {first + 1}` for one that's still waiting for its song."
 }
 
 fn check_shading(model: Model, singer: Int, lines: [Text]) {
@@ -166,12 +204,12 @@ fn Trial.ask(edit self, request: Request) {
 
   @sitting.carry_out(request)
   match request {
-    :moor(_, _, _, _) | :beat(_, _) | :lift(_) | :clear => check_scene(@sitting.here(), lines)
+    :moor(_, _, _, _) | :beat(_, _) | :lift(_) | :clear => check_scene(@sitting, lines)
     :mend(singer) => check_shading(@sitting.here(), singer, lines)
     :lakes => check_lake_list(@sitting, lines)
     :look | :lake(_) | :next => {
       check_introduction(@sitting, lines[..4])
-      check_scene(@sitting.here(), lines[4..])
+      check_scene(@sitting, lines[4..])
     }
   }
 }
@@ -254,6 +292,33 @@ test "what's printed matches the model" (pick: u8, steps: List<(Singer, Step)>) 
 
   // Every lake is as it was left.
   for number in 1..=lakes.all.size { trial.ask(:lake(number)) }
+}
+
+// Generated games are seldom long enough to win more than a few lakes.
+test "the lakes can be won from any one onward or backward, and stay marked once they're cleared" {
+  count = lakes.all.size
+  (first, direction) = (each(0..count), each(1, -1))
+  var trial = Trial()
+  for visit in 0..count {
+    trial.play(0, :lake((first + visit * direction).floor_mod(count) + 1))
+    trial.play(0, :restore_all)
+    trial.play(0, :clear)
+  }
+
+  expect not trial.game.won.has(false)
+}
+
+test "each voice of each win is tried on every beat, and on the one past each end" {
+  index = each(0..lakes.all.size)
+  var trial = Trial()
+  trial.ask(:lake(index + 1))
+  for singer in 0..solutions[index].size {
+    trial.restore_all()
+    for start in -1..=trial.sitting.here().length() {
+      trial.ask(:beat(singer, start))
+      trial.ask(:mend(singer))
+    }
+  }
 }
 
 type Word = singer(Singer) | square(lake.Spot) | number(Int) | other(Text)

@@ -11,7 +11,7 @@ pub data Voice { column: Int, row: Int, start: Int }
 pub data Model { lake: Lake, voices: List<Voice?> }
 
 // How far into the song a voice has got, for a listener at some time.
-pub fn Model.position(self, voice: Voice, listener: Size, time: Int) -> Int {
+fn Model.position(self, voice: Voice, listener: Size, time: Int) -> Int {
   shore = @lake.listeners[listener]
   var position = time - voice.start - (voice.column - shore.column).abs()
   position -= (voice.row - shore.row).abs()
@@ -115,6 +115,19 @@ pub fn Model.beginning(self, listener: Size, time: Int) -> List<Text> {
   @moored()
     .filter(((_, voice)) => @position(voice, listener, time) == 0)
     .map(((singer, _)) => copy initial(singer))
+}
+
+// In a won round, who a listener hears start a phrase at the moment when they hear Ada begin.
+pub fn Model.singing(self, listener: Size, phrase: Int) -> Str {
+  var time = 0
+  while not @beginning(listener, time).has("A") { time += 1 }
+  for (singer, voice) in @moored() {
+    if @position(voice, listener, time) == phrase * @lake.tune.phrase_beats {
+      return singer_names[singer]
+    }
+  }
+
+  panic("nobody is on that phrase")
 }
 
 pub fn Model.is_pleased(self, listener: Size) -> Bool {
