@@ -89,6 +89,59 @@ test "a win points to a lake that's still to be won, until there are none" with 
   })
 }
 
+test "the columns line up on the largest lake, where numbers have two digits" with scenarios {
+  with_game(() => {
+    expect answers(winning_moves(8)).ends_with("""
+          a b c d e f g h i j k l m n o
+       1  # # # # # # 1 # # # # # # # #   Singer  At   Beat   Delay to  1  2  3  4  5
+       2  # # # 2 . . . . . , , # # # #   Ada     h4      0             4  6  2  8  9
+       3  # # . . . . . . . . . , , # #   Ben     k4      6             7  9  5  5  6
+       4  # . . . . 3 . A . . B . . C #   Cleo    n4     12            10 12  8  2  9
+       5  # . . . # # # . . . , . . . 4   Dev     m7     13            12 14 10  4  5
+       6  # , . . . # . . . . , , . . #   Eli     g8      9             7  9  5 11  6
+       7  # , , . . . . . . . . . D . #
+       8  # # . . . . E # # . . . . # #
+       9  # # # # . . . # # . . # # # #
+      10  # # # # # # # # # # 5 # # # #
+
+      Beat        0  1  2 |  3  4  5 |  6  7  8 |  9 10 11 | 12 13 14
+      1 Miller    .  E  . |  .  A  . |  .  C  . |  .  D  . |  .  B  .  in harmony
+      2 Angler    B  .  . |  E  .  . |  A  .  . |  C  .  . |  D  .  .  in harmony
+      3 Shepherd  .  .  A |  .  .  C |  .  .  D |  .  .  B |  .  .  E  in harmony
+      4 Hermit    .  .  D |  .  .  E |  .  .  A |  .  .  B |  .  .  C  in harmony
+      5 Heron     E  .  . |  D  .  . |  C  .  . |  A  .  . |  B  .  .  in harmony
+
+      The round falls into step on every shore. As Ada begins, they hear:
+
+                                  Miller    Angler    Shepherd  Hermit    Heron
+        Lamplight on the water    Ada       Ada       Ada       Ada       Ada
+        Oars are lying still      Eli       Eli       Eli       Eli       Cleo
+        Sing, and let it travel   Ben       Ben       Ben       Dev       Dev
+        Over to the mill          Dev       Dev       Dev       Cleo      Eli
+        Round and round the hill  Cleo      Cleo      Cleo      Ben       Ben
+
+      Type `lake 1` for one that's still waiting for its song.
+      """)
+  })
+}
+
+test "mistakes and blank lines leave the boats where they were" with scenarios {
+  with_game(() => {
+    (moves, mistakes) = ("next\nmoor a d2 1\nmoor b e3 4\n", "\nrow\nmoor b d2\nbeat a 6\nlake 9\n")
+    look = copy answers(moves + "look").trim_prefix(answers(moves))
+    expect look.contains("Ben     e3      4")
+    expect answers(moves + mistakes + "look").ends_with(look)
+  })
+}
+
+test "the welcome fits in 80 columns, and ends with the first lake" with scenarios {
+  with_game(() => {
+    welcome = run_command("").stdout
+    expect welcome.lines().all(line => line.size <= 80)
+    expect welcome.contains("Lake 1 of 8") and welcome.trim_end().ends_with(answers("look"))
+  })
+}
+
 test "each mistake gets one line that explains it" with scenarios {
   with_game(() => {
     expect answers("row") == "That isn't a command. Type `help` for the list."

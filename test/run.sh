@@ -14,6 +14,12 @@ grep -q "That isn't a command" out
 grep -q 'Name a singer' out
 grep -q 'The round falls into step' out
 
+# Input that can't be read, such as a folder, ends the game with 2.
+status=0
+"$PROGRAM" < . > out 2> errors || status=$?
+test "$status" = 2
+grep -q '^round: ' errors
+
 # A long sitting on the largest lake, which asks for the costliest answer each time.
 {
   printf 'lake 8\nmoor a h4 0\nmoor b k4 6\nmoor c n4 12\nmoor d m7 13\n'
