@@ -1,4 +1,5 @@
 // Plays generated games, and compares what's printed with the model.
+import random
 import ./helpers { solutions }
 import ./lake
 import ./lakes
@@ -292,6 +293,18 @@ test "what's printed matches the model" (pick: u8, steps: List<(Singer, Step)>) 
 
   // Every lake is as it was left.
   for number in 1..=lakes.all.size { trial.ask(:lake(number)) }
+}
+
+test "boats that are scattered far from any win are reported as the model says" (seed: u64) {
+  var rng = random.new(seed), trial = Trial()
+  trial.ask(:lake(1 + rng.below(lakes.all.size)))
+  model = copy trial.sitting.here()
+  water = model.lake.squares().filter(spot => model.lake.ground_at(spot) == :water)
+  for singer in 0..model.voices.size {
+    spot = water[rng.below(water.size)]
+    trial.ask(:moor(singer, spot.column, spot.row, rng.below(model.length())))
+    trial.ask(:mend(rng.below(model.voices.size)))
+  }
 }
 
 // Generated games are seldom long enough to win more than a few lakes.
