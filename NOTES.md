@@ -17,9 +17,11 @@
 3. The shading never misleads me: every shaded mooring can mend the voice, and every mooring that
    can mend it is shaded.
 4. Boats lie only on open water, one to a mooring, and start on a beat of the tune.
-5. A move changes only the boat that I named, and one that's refused changes nothing.
+5. A move that the rules allow is accepted, and changes only the boat that I named, on this lake.
+   One that's refused changes nothing. `look`, `mend` and going to another lake move no boat.
 6. Every lake can be won.
 7. Nothing that I type crashes the game.
+8. A lake is marked as won exactly when I have won it, and stays so until the game ends.
 
 ## Other rules
 - A lake has one singer for each phrase of its tune. Beats are numbered from 0.
@@ -32,8 +34,7 @@
 - A cell of a listener's row has room for two letters. Three or more voices on one beat show as `A&`.
 - The shading is shown once, when it's asked for. It never names a new beat, which is the player's
   to work out. A boat's own mooring counts among those that could mend it.
-- Any lake can be visited at any time. Each keeps its boats, and stays marked as won, until the game
-  ends. Nothing is saved.
+- Any lake can be visited at any time. Each keeps its boats until the game ends. Nothing is saved.
 - After the first three lakes, no win sounds the same on every shore.
 - Commands may be in either case, and blank lines are ignored. A mistake is answered with one line on
   standard output, and play goes on.

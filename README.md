@@ -53,12 +53,27 @@ No starting beat can please them both, but `mend b` shows where Ben could go, an
   in harmony with all the other moored voices, for every listener. So no move that would win is left
   out. Whether the present beat will do is judged exactly too.
 - Boats lie only on open water, one to a mooring, and start on a beat of the tune.
-- Mooring or lifting a boat leaves the others as they were, and a refused command changes nothing.
+- A command is accepted exactly when the rules allow it, and then does just what it asks. `moor`,
+  `beat` and `lift` change only the named boat on the present lake, and `clear` empties only that
+  lake. `mend`, `look` and going to another lake move no boat.
+- A refused command, a line that isn't a command and a blank line change nothing. No command but
+  `quit` is taken as leaving the game.
+- No lake starts as won. One is marked exactly when its boats first win, and stays marked.
+- No input makes the game panic, and working out the answer to a line always ends.
+
+The proofs of what a line does begin with the command that it's read as, and end with the boats and
+the marks. Those about hearing and shading end with numbers and choices, before they're put into
+words. The proof that nothing panics doesn't cover lost output or running out of memory. A line is
+held whole, and one of 20 MB can take about 220 MB.
 
 ## What's only tested
 
-- Reading the commands and the lakes' charts, and passing each command to the right boat.
-- Everything that's printed. The shaded maps, the listeners' rows and the news of a win are compared
-  with a separate model on generated games. The complaints and the closing song have examples.
+- Reading a line as a command, reading the lakes' charts, and the loop that passes each line to the
+  game and prints its answer.
+- Everything that's printed. Generated games, which use every kind of move and change lakes, have
+  each answer compared with a separate model (src/model.tests). That covers the map and its shading,
+  the table of delays, the listeners' rows, "in harmony", the complaints, whether a boat can stay
+  where it is, the reasons for refusing a move, the list of lakes and the closing song. The welcome,
+  the help, the hints after a mistyped line and the widths of columns have examples.
 - Every lake can be won, and following the shading finds every win.
-- No input crashes the game. Indexes and arithmetic that aren't proved are checked as it runs.
+- The answers fit in 80 columns, and the exit codes are right.
