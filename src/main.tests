@@ -175,6 +175,19 @@ test "a line is answered before the next is typed" with scenarios {
   })
 }
 
+const too_long = "That isn't a command. The line is too long."
+
+test "a line that goes on and on is refused before it ends, and play goes on" with scenarios {
+  with_game(() => {
+    process = start_command("")
+    process.type_text("moor a c2 0\n" + "a ".repeat(20_000))
+    expect becomes_true(1s, () => process.stdout().contains(too_long))
+    process.type_text("\nmoor b d2 3\nquit\n")
+    expect process.wait_for_exit(1s) == 0
+    expect process.stdout().contains("The round falls into step")
+  })
+}
+
 test "the game takes no arguments" with scenarios {
   with_game(() => {
     expect run_command("--help").stdout.contains("usage")
