@@ -33,9 +33,14 @@ pub table Verb | usage: Str                  | purpose: Str {
 
 pub type Misread = unknown_verb | unknown_singer | misused(Verb)
 
+// As much as a Linux terminal lets anyone type on one line.
+pub const max_line_bytes = 4096
+
 // Returns none for a blank line.
-pub fn parse(line: Str) -> Command? {
-  lowered = line.lower_ascii()
+pub fn parse(line: [u8]) -> Command? {
+  proved require line.size <= max_line_bytes  // Its words take many times its size in memory.
+
+  lowered = line.utf8_lossy().lower_ascii()
   words = lowered.words().list()
   verb = Verb.from_name(try words.first()) else fail Misread.unknown_verb
   with_operands(verb, words[1..]) else fail Misread.misused(verb)

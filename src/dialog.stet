@@ -27,7 +27,9 @@ pub fn welcome(game: Game) -> List<Text> {
 }
 
 // Carries out one line of input.
-pub fn respond(edit game: Game, line: Str) -> Reply {
+pub fn respond(edit game: Game, line: [u8]) -> Reply {
+  proved require line.size <= command.max_line_bytes
+
   // A command that the rules allow is carried out, and any other line changes nothing.
   claim if command.parse(line) returns some(typed) and (old game).allows(typed) {
     is_carried_out(typed, old game, game)

@@ -19,7 +19,7 @@ fn play() {
   var game = Game(), input = io.stdin()
   say(dialog.welcome(game))
   while input.read_line() is some(line) {
-    match dialog.respond(edit game, line.utf8_lossy()) {
+    match dialog.respond(edit game, line) {
       :say(lines) => say(lines)
       :ignore => {}
       :leave => return
