@@ -38,6 +38,7 @@
 - After the first three lakes, no win sounds the same on every shore.
 - Commands may be in either case, and blank lines are ignored. A mistake is answered with one line on
   standard output, and play goes on.
+- A line of more than 4,096 bytes, with its ending, is refused as a mistake and skipped.
 - `quit` or the end of the input ends the game with exit code 0, won or not. An unknown argument, or
   input that can't be read, ends it with 2.
 - The game's answers fit in 80 columns.

@@ -63,8 +63,8 @@ No starting beat can please them both, but `mend b` shows where Ben could go, an
 
 The proofs of what a line does begin with the command that it's read as, and end with the boats and
 the marks. Those about hearing and shading end with numbers and choices, before they're put into
-words. The proof that nothing panics doesn't cover lost output or running out of memory. A line is
-held whole, and one of 20 MB can take about 220 MB.
+words. The proof that nothing panics doesn't cover lost output or running out of memory. No line of
+more than 4,096 bytes reaches the parser. Skipping a longer one without holding it is only tested.
 
 ## What's only tested
 

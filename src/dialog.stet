@@ -21,6 +21,8 @@ const rules = """
   Under it, a row for each listener shows the beat on which each voice begins.
   """
 
+pub const line_too_long = "That isn't a command. The line is too long."
+
 pub fn welcome(game: Game) -> List<Text> {
   first_steps = "Try `moor a c2 0` to moor Ada, `mend b` to see where Ben could go, or `help`."
   ["A ROUND ACROSS THE LAKE", "", rules, "", first_steps, ""] + introduction(game)

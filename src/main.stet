@@ -1,6 +1,7 @@
 // A Round Across the Lake: reads a command from each line of input, and prints the answer.
 import cli
 import io
+import ./command { max_line_bytes }
 import ./dialog
 import ./game { Game }
 
@@ -15,10 +16,29 @@ fn say(lines: [Text]) {
   Console.print("")
 }
 
+// Drops a line a piece at a time, so that it's never held whole.
+fn skip_line(edit input: io.Reader) {
+  while input.fill(1) > 0 {
+    if input.buffered().find('\n') is some(end) {
+      input.skip(end + 1)
+      return
+    }
+
+    input.skip(input.buffered().size)
+  }
+}
+
 fn play() {
   var game = Game(), input = io.stdin()
   say(dialog.welcome(game))
-  while input.read_line() is some(line) {
+  loop {
+    next = input.read_line(max_line_bytes) catch io.Error { reason: :too_large, .. } {
+      say([dialog.line_too_long])
+      skip_line(edit input)
+      continue
+    }
+
+    line = next else return
     match dialog.respond(edit game, line) {
       :say(lines) => say(lines)
       :ignore => {}

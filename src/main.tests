@@ -188,6 +188,22 @@ test "a line that goes on and on is refused before it ends, and play goes on" wi
   })
 }
 
+test "a line of 4,096 bytes with its ending is read whole" with scenarios {
+  ending = each("\n", "\r\n", "")
+  with_game(() => {
+    expect answers("lift" + "a{ending}".pad_start(4092)) == "Ada is ashore."
+  })
+}
+
+test "a longer line gets one answer, and no part of it is carried out" with scenarios {
+  (size, ending) = (each(4097, 4098, 8192, 70_000), each("\n", "\r\n"))
+  with_game(() => {
+    line = "quit" + "quit{ending}".pad_start(size - 4)
+    expect answers(line + line + "lift a") == "{too_long}\n\n{too_long}\n\nAda is ashore."
+    expect answers("quit".pad_end(size)) == too_long
+  })
+}
+
 test "the game takes no arguments" with scenarios {
   with_game(() => {
     expect run_command("--help").stdout.contains("usage")
