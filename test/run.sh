@@ -20,6 +20,17 @@ status=0
 test "$status" = 2
 grep -q '^round: ' errors
 
+# Once its answers are being lost, the game stops with 3, however much input is left.
+status=0
+yes look | timeout 20 "$PROGRAM" > /dev/full 2> errors || status=$?
+test "$status" = 3
+grep -q '^round: output was lost' errors
+
+# If the reader has gone, it stops quietly with 141.
+yes look | { timeout 20 "$PROGRAM" 2> errors || echo $? > status; } | head -n 1 > out
+test "$(cat status)" = 141
+test ! -s errors
+
 # A long sitting on the largest lake, which asks for the costliest answer each time.
 {
   printf 'lake 8\nmoor a h4 0\nmoor b k4 6\nmoor c n4 12\nmoor d m7 13\n'
