@@ -40,5 +40,6 @@
   standard output, and play goes on.
 - A line of more than 4,096 bytes, with its ending, is refused as a mistake and skipped.
 - `quit` or the end of the input ends the game with exit code 0, won or not. An unknown argument, or
-  input that can't be read, ends it with 2.
+  input that can't be read, ends it with 2. Output that can't be written ends it at once with 3, or
+  quietly with 141 if it's a closed pipe.
 - The game's answers fit in 80 columns.

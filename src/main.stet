@@ -10,10 +10,11 @@ data Options {}
 
 Options is cli.Cli
 
+type LostOutput { cause: io.Error }
+
 // A blank line sets each answer apart from what the player types next.
 fn say(lines: [Text]) {
-  for line in lines { Console.print(line) }
-  Console.print("")
+  io.write_stdout(lines.join("\n") + "\n\n") catch cause { fail LostOutput { cause } }
 }
 
 // Drops a line a piece at a time, so that it's never held whole.
@@ -51,6 +52,13 @@ fn main() -> u8 {
   claim never panics
 
   _ = cli.read<Options>("round") catch e { return cli.report(e) }
-  play() catch e { return io.report(2, "round: {e}") }
+  play() catch e {
+    return match e {
+      io.Error(unreadable) => io.report(2, "round: {unreadable}")
+      LostOutput(lost) if lost.cause.reason is :closed => 141  // As a shell reports a closed pipe.
+      LostOutput(lost) => io.report(3, "round: output was lost: {lost.cause}")
+    }
+  }
+
   0
 }
