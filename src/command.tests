@@ -41,6 +41,55 @@ test "every singer, square and number is read as it was typed" (
   }
 }
 
+// The ways to write each word of a command, in lower case and with plain numbers.
+fn spellings(command: Command) -> List<List<Text>> {
+  match command {
+    :moor(singer, at, none) => [["moor"], names(singer), [model.square(at.column, at.row)]]
+    :moor(singer, at, some(start)) => spellings(:moor(singer, at, none)) + [["{start}"]]
+    :beat(singer, start) => [["beat"], names(singer), ["{start}"]]
+    :lift(singer) => [["lift"], names(singer)]
+    :mend(singer) => [["mend"], names(singer)]
+    :lake(number) => [["lake"], ["{number}"]]
+    :clear => [["clear"]]
+    :look => [["look"]]
+    :lakes => [["lakes"]]
+    :next => [["next"]]
+    :help => [["help"]]
+    :quit => [["quit"]]
+  }
+}
+
+fn names(singer: Singer) -> List<Text> {
+  [model.initial(singer).lower_ascii(), model.singer_names[singer].lower_ascii()]
+}
+
+// Drops a number's plus sign, and the zeros that lead a number or a square's row.
+fn plain(word: Str) -> Text {
+  if word.to_int() is some(number) { return "{number}" }
+  if word.bytes[1..].parse_digits(10) is some(row) { "{word[..1]}{row}" } else { word }
+}
+
+fn expect_no_misreading(line: Str) {
+  typed = parse(line) catch _ { return }
+  expected = typed.map(command => spellings(command)) else []
+  words = line.lower_ascii().words().map(word => plain(word))
+  expect words.size == expected.size
+  for index, word in words { expect expected[index].has(word) }
+}
+
+test "a line with a slip of one key is refused, unless it still spells what it's read as" {
+  line = each(Verb.all.map(verb => example(verb)) + ["", "moor cleo c10 12", "lift ada"])
+  for at in 0..=line.size {
+    (before, after) = (line[..at], line[min(at + 1, line.size)..])
+    expect_no_misreading(before + after)
+    for code in 0..256 {
+      key = Char(u8(code))
+      expect_no_misreading("{before}{key}{after}")
+      expect_no_misreading("{before}{key}{line[at..]}")
+    }
+  }
+}
+
 test "a command with a word too many is refused, and not carried out in part" {
   verb = each(Verb.all)
   expect parse("{example(verb)} {each("a", "1")}") fails :misused(verb)

@@ -41,7 +41,8 @@ pub fn respond(edit game: Game, line: [u8]) -> Reply {
 
   claim keeps_score(old game, game)
 
-  // Only `quit` ends the sitting, and only a blank line goes unanswered.
+  // Only a line that's read as `quit` ends the sitting, and only one that's read as blank goes
+  // unanswered. How lines are read is only tested.
   claim (result is :leave) == (command.parse(line) returns some(:quit))
   claim (result is :ignore) == (command.parse(line) returns none)
   claim terminates
