@@ -142,6 +142,20 @@ test "the welcome fits in 80 columns, and ends with the first lake" with scenari
   })
 }
 
+test "the welcome and the help give the rules, and the help lists every command" with scenarios {
+  with_game(() => {
+    help = answers("help")
+    for text in [run_command("").stdout, help] {
+      expect text.contains("whole number of phrases apart, with no two on the same phrase")
+      expect text.contains(". open water   , reeds   # land")
+    }
+
+    for verb in "moor beat lift mend clear look lakes lake next help quit".words() {
+      expect help.contains("\n  {verb} ")
+    }
+  })
+}
+
 test "each mistake gets one line that explains it" with scenarios {
   with_game(() => {
     expect answers("row") == "That isn't a command. Type `help` for the list."
