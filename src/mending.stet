@@ -66,11 +66,19 @@ pub proof fn no_winning_move_is_hidden(before: Round, after: Round, singer: Sing
   claim after.boats[singer] is some(boat) and shade(before, singer, boat.spot) is not none
 }
 
-// If the other boats are all moored and agree among themselves, then mending the last voice wins.
-pub proof fn mending_the_last_voice_wins(before: Round, after: Round, singer: Singer, boat: Boat) {
-  require singer < before.boats.size, before.boats[singer] is none
+// If the other boats are all moored and agree among themselves, then mending the last voice wins,
+// whether it was ashore or moored. `others` is `before` with that singer ashore.
+pub proof fn mending_the_last_voice_wins(
+  before: Round,
+  others: Round,
+  after: Round,
+  singer: Singer,
+  boat: Boat,
+) {
+  require singer < before.boats.size
+  require others.is_unchanged_but_for(singer, before), others.boats[singer] is none
   require every other in 0..before.boats.size { other == singer or before.boats[other] is not none }
-  require every listener in before.lake.listeners { hearing.satisfies(before, listener) }
+  require every listener in before.lake.listeners { hearing.satisfies(others, listener) }
   require mends(before, singer, boat)
   require after.is_unchanged_but_for(singer, before), after.boats[singer] == boat
 
