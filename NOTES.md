@@ -3,11 +3,16 @@
 ## Open questions about the spec
 - **How is distance measured?** The spec says "distance across the grid". Here a voice takes one
   beat for each step along a row or a column, so that a player can count it on the map. Land and
-  reeds don't slow it or turn it aside.
+  reeds don't slow it or turn it aside. The lakes depend on this: with straight lines rounded to the
+  nearest beat, lakes 5, 7 and 8 couldn't be won.
 - **When does a mooring "mend" a voice?** Here it does if, with the other boats left as they are,
   some starting beat there puts that voice in harmony with every other moored voice, for every
   listener. It doesn't promise that there's room for the boats that are still ashore, or that two
-  other voices aren't on the same phrase.
+  other voices aren't on the same phrase. Nothing is shaded while two other voices are out of step,
+  so with every boat moored at random on lakes 4 to 8, `mend` almost never helps until some are
+  lifted. The alternative is to shade where the voice would fit the largest group that agrees.
+- **May a line's length be limited?** The spec gives no limit. So that no line can use up the
+  memory, one of more than 4,096 bytes, with its ending, is refused as a mistake and skipped.
 
 ## Rules that must always hold
 1. I win exactly when every boat is moored and every listener hears the voices a whole number of
@@ -38,7 +43,7 @@
 - After the first three lakes, no win sounds the same on every shore.
 - Commands may be in either case, and blank lines are ignored. A mistake is answered with one line on
   standard output, and play goes on.
-- A line of more than 4,096 bytes, with its ending, is refused as a mistake and skipped.
+- A square outside a1 to z26, or a number too large for 64 bits, is answered with the command's usage.
 - `quit` or the end of the input ends the game with exit code 0, won or not. An unknown argument, or
   input that can't be read, ends it with 2. Output that can't be written ends it at once with 3, or
   quietly with 141 if it's a closed pipe.

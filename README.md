@@ -60,20 +60,21 @@ No starting beat can please them both, but `mend b` shows where Ben could go, an
   `quit` is taken as leaving the game.
 - No lake starts as won. One is marked exactly when its boats first win, and stays marked.
 - No input makes the game panic, and working out the answer to a line always ends.
+- No line over the limit on length is split into words.
 
 The proofs of what a line does begin with the command that it's read as, and end with the boats and
 the marks. Those about hearing and shading end with numbers and choices, before they're put into
-words. The proof that nothing panics doesn't cover lost output or running out of memory. No line of
-more than 4,096 bytes reaches the parser. Skipping a longer one without holding it is only tested.
+words. The proof that nothing panics assumes that memory doesn't run out.
 
 ## What's only tested
 
 - Reading a line as a command, reading the lakes' charts, and the loop that passes each line to the
-  game and prints its answer.
+  game and prints its answer. A slip of one key is never read as something that it doesn't spell.
+- The limit is 4,096 bytes. A longer line is refused before it ends, and play goes on after it.
 - Everything that's printed. Generated games, which use every kind of move and change lakes, have
   each answer compared with a separate model (src/model.tests). That covers the map and its shading,
   the table of delays, the listeners' rows, "in harmony", the complaints, whether a boat can stay
   where it is, the reasons for refusing a move, the list of lakes and the closing song. The welcome,
   the help, the hints after a mistyped line and the widths of columns have examples.
 - Every lake can be won, and following the shading finds every win.
-- The answers fit in 80 columns, and the exit codes are right.
+- The answers fit in 80 columns, the game stops once its output is lost, and the exit codes are right.
