@@ -1,34 +1,27 @@
 # Notes
 
 ## Open questions about the spec
-- **How is distance measured?** The spec says "distance across the grid". Here a voice takes one
-  beat for each step along a row or a column, so that a player can count it on the map. Land and
-  reeds don't slow it or turn it aside. The lakes depend on this: with straight lines rounded to the
-  nearest beat, lakes 5, 7 and 8 couldn't be won.
-- **When does a mooring "mend" a voice?** Here it does if, with the other boats left as they are,
-  some starting beat there puts that voice in harmony with every other moored voice, for every
-  listener. It doesn't promise that there's room for the boats that are still ashore, or that two
-  other voices aren't on the same phrase. Nothing is shaded while two other voices are out of step,
-  so with every boat moored at random on lakes 4 to 8, `mend` almost never helps until some are
-  lifted. The alternative is to shade where the voice would fit the largest group that agrees.
-- **May a line's length be limited?** The spec gives no limit. So that no line can use up the
-  memory, one of more than 4,096 bytes, with its ending, is refused as a mistake and skipped.
+None.
 
 ## Rules that must always hold
 1. I win exactly when every boat is moored and every listener hears the voices a whole number of
    phrases apart, with no two on the same phrase. Any such arrangement counts.
 2. What I'm told a listener hears is the starting beat plus the distance, counted around the tune,
    so a full song's delay counts as none.
-3. The shading never misleads me: every shaded mooring can mend the voice, and every mooring that
-   can mend it is shaded.
+3. The shading never misleads me: a mooring is shaded exactly when it's free and some beat there
+   agrees with every other moored voice that the answer doesn't name as left out. A move that would
+   win is never left unshaded.
 4. Boats lie only on open water, one to a mooring, and start on a beat of the tune.
 5. A move that the rules allow is accepted, and changes only the boat that I named, on this lake.
    One that's refused changes nothing. `look`, `mend` and going to another lake move no boat.
 6. Every lake can be won.
 7. Nothing that I type crashes the game.
 8. A lake is marked as won exactly when I have won it, and stays so until the game ends.
+9. `mend` leaves out no voice while the others all agree, and never more voices than it has to. A
+   voice that it leaves out still counts toward winning.
 
 ## Other rules
+- Distance is steps along rows and columns. Land and reeds don't slow a voice or turn it aside.
 - A lake has one singer for each phrase of its tune. Beats are numbered from 0.
 - `moor` without a beat keeps the boat's beat, or uses 0 if it was ashore. A beat outside the tune
   is refused, and not wrapped around.
@@ -37,12 +30,24 @@
 - Early and late are counted in beats to the nearest whole phrase, and are late on a tie. They're
   measured against the voice that most others are in step with, or the first such voice.
 - A cell of a listener's row has room for two letters. Three or more voices on one beat show as `A&`.
+- Two voices *agree* if every listener hears them a whole number of phrases apart, and not on the
+  same phrase.
+- If every two of the other moored voices agree, or there are fewer than two, `mend` shades against
+  them all, even if that shades nothing.
+- Otherwise it shades against a *group*: one or more of them, every two of which agree, that the
+  chosen voice could join from some free mooring, on some beat. It takes the largest, then one that
+  the voice already agrees with on its present mooring and beat, then the first in alphabetical order
+  (AB, AC, BC). If there's no group, it says "No mooring can mend …".
+- That answer names the moored singers who are left out, and then the group, each alphabetically. Its
+  count, map and key are judged against the group. A boat that's left out still takes up its mooring.
+- The shading doesn't promise that there's room for the boats that are still ashore.
 - The shading is shown once, when it's asked for. It never names a new beat, which is the player's
   to work out. A boat's own mooring counts among those that could mend it.
 - Any lake can be visited at any time. Each keeps its boats until the game ends. Nothing is saved.
 - After the first three lakes, no win sounds the same on every shore.
 - Commands may be in either case, and blank lines are ignored. A mistake is answered with one line on
   standard output, and play goes on.
+- A line of more than 4,096 bytes, with its ending, is refused as a mistake and skipped.
 - A square outside a1 to z26, or a number too large for 64 bits, is answered with the command's usage.
 - `quit` or the end of the input ends the game with exit code 0, won or not. An unknown argument, or
   input that can't be read, ends it with 2. Output that can't be written ends it at once with 3, or
