@@ -1,18 +1,18 @@
 // Draws the map of a lake, with a table of the boats beside it.
 import ./cast
 import ./lake { Spot, column_letter, delay }
-import ./mending
-import ./round { Round, Singer }
+import ./mending { Aim }
+import ./round { Round }
 
-// If a singer is chosen, the moorings that could mend their voice are shaded.
-pub fn draw(round: Round, chosen: Singer? = none) -> List<Text> {
-  require if chosen is some(singer) { singer < round.boats.size }
+// If an aim is chosen, the moorings that could mend its voice are shaded.
+pub fn draw(round: Round, chosen: Aim? = none) -> List<Text> {
+  require if chosen is some(aim) { aim.singer < round.boats.size }
 
   side_by_side(map_lines(round, chosen), boat_lines(round))
 }
 
-fn map_lines(round: Round, chosen: Singer?) -> List<Text> {
-  require if chosen is some(singer) { singer < round.boats.size }
+fn map_lines(round: Round, chosen: Aim?) -> List<Text> {
+  require if chosen is some(aim) { aim.singer < round.boats.size }
   claim not result.is_empty()
 
   var heading = "   "
@@ -27,15 +27,13 @@ fn map_lines(round: Round, chosen: Singer?) -> List<Text> {
   lines
 }
 
-fn symbol(round: Round, chosen: Singer?, spot: Spot) -> Text {
-  require if chosen is some(singer) { singer < round.boats.size }
+fn symbol(round: Round, chosen: Aim?, spot: Spot) -> Text {
+  require if chosen is some(aim) { aim.singer < round.boats.size }
   proved require round.lake.ground_at(spot) is not none
 
   if round.singer_at(spot) is some(singer) { return cast.letter(singer) }
   if round.lake.listeners.find(spot) is some(index) { return "{index + 1}" }
-  if chosen is some(singer) and mending.shade(round, singer, spot) is some(shade) {
-    return shade.symbol
-  }
+  if chosen is some(aim) and mending.shade(round, aim, spot) is some(shade) { return shade.symbol }
 
   match round.lake.ground_at(spot) else panic("only squares of the map are drawn") {
     :water => "."

@@ -5,7 +5,7 @@ import ./command { Command, Misread, Verb }
 import ./finale
 import ./game { Game, Objection, is_carried_out, keeps_score }
 import ./hearing
-import ./mending
+import ./mending { Aim }
 import ./report
 import ./round { Refusal, Round, Singer }
 
@@ -104,25 +104,26 @@ fn shading(round: Round, singer: Singer) -> List<Text> {
   require singer < round.boats.size
 
   name = cast.singer_name(singer)
-  shades = round.lake.squares().filter_map(spot => mending.shade(round, singer, spot))
+  aim = Aim { singer }
+  shades = round.lake.squares().filter_map(spot => mending.shade(round, aim, spot))
   if shades.is_empty() {
     return ["No mooring can mend {name}'s voice. Another boat has to move or change its beat."]
   }
 
   moorings = shades.size.with_noun("mooring", "moorings")
   ["{moorings} could mend {name}'s voice, if the other boats stay as they are.", ""]
-    + chart.draw(round, singer)
+    + chart.draw(round, aim)
     + [""]
-    + shading_key(round, singer)
+    + shading_key(round, aim)
 }
 
 // The singer's letter hides the shade of their own mooring, so that's put into words.
-fn shading_key(round: Round, singer: Singer) -> List<Text> {
-  require singer < round.boats.size
+fn shading_key(round: Round, aim: Aim) -> List<Text> {
+  require aim.singer < round.boats.size
 
-  name = cast.singer_name(singer)
-  boat = round.boats[singer] else return ["+ works, if you find the right starting beat."]
-  own = match mending.shade(round, singer, boat.spot) {
+  name = cast.singer_name(aim.singer)
+  boat = round.boats[aim.singer] else return ["+ works, if you find the right starting beat."]
+  own = match mending.shade(round, aim, boat.spot) {
     some(:same_beat) => "{name} already fits at {boat.spot.name()}."
     some(:new_beat) => "{name} could stay at {boat.spot.name()}, on another beat."
     none => "{name} can't stay at {boat.spot.name()}."

@@ -1,5 +1,5 @@
 // What the listeners make of an arrangement, and whether it wins.
-import ./lake { Spot, delay }
+import ./lake { Lake, Spot, delay }
 import ./round { Boat, Round }
 import ./tune { Tune }
 
@@ -47,6 +47,13 @@ pub fn are_in_harmony(tune: Tune, first: Boat, second: Boat, listener: Spot) -> 
   claim result == sound_well(tune, first, second, listener)
 
   tune.blend(arrival(first, listener), arrival(second, listener)) is :harmony
+}
+
+pub fn agree(lake: Lake, first: Boat, second: Boat) -> Bool {
+  claim result
+    == every listener in lake.listeners { sound_well(lake.tune, first, second, listener) }
+
+  lake.listeners.all(listener => are_in_harmony(lake.tune, first, second, listener))
 }
 
 // Whether a listener finds no fault with the boats that are moored so far.

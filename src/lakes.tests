@@ -1,7 +1,7 @@
 import ./hearing
 import ./helpers { arranged, solutions }
 import ./lake { Spot, delay }
-import ./mending
+import ./mending { Aim }
 import ./round { Boat, Round }
 
 test "every lake can be won" {
@@ -29,7 +29,7 @@ fn wins_from(round: Round, singer: Size, spots: [Spot]) -> List<Round> {
 
   var found = List<Round>()
   for at, spot in spots {
-    if mending.shade(round, singer, spot) is none { continue }
+    if mending.shade(round, Aim { singer }, spot) is none { continue }
     for start in 0..(if singer == 0 { 1 } else { round.lake.tune.beats() }) {
       var next = copy round
       next.moor(singer, Boat { spot, start })

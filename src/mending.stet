@@ -1,5 +1,5 @@
 // The moorings that could mend one voice, if the other boats stay as they are.
-import ./hearing { are_in_harmony, sound_well, wins }
+import ./hearing { agree, sound_well, wins }
 import ./lake { Spot }
 import ./round { Boat, Round, Singer }
 
@@ -9,51 +9,52 @@ pub table Shade | symbol: Str {
   new_beat      | "+"
 }
 
+// The voice to mend, and the voices that it needn't agree with. Their boats keep their moorings.
+pub data Aim { singer: Singer, left_out: List<Singer> = [] }
+
 // Whether this boat is a move that the singer may make, after which every listener would hear that
-// voice in harmony with each of the others.
-pub spec fn mends(round: Round, singer: Int, boat: Boat) -> Bool {
-  round.is_free_for(singer, boat.spot)
+// voice in harmony with each of the others that isn't left out.
+pub spec fn mends(round: Round, aim: Aim, boat: Boat) -> Bool {
+  round.is_free_for(aim.singer, boat.spot)
     and boat.start < round.lake.tune.beats()
-    and joins_in(round, singer, boat)
+    and joins_in(round, aim, boat)
 }
 
-spec fn joins_in(round: Round, singer: Int, boat: Boat) -> Bool {
+spec fn joins_in(round: Round, aim: Aim, boat: Boat) -> Bool {
   every other in 0..round.boats.size {
-    if other != singer and round.boats[other] is some(moored) {
+    if other != aim.singer and not aim.left_out.has(other) and round.boats[other] is some(moored) {
       every listener in round.lake.listeners { sound_well(round.lake.tune, boat, moored, listener) }
     }
   }
 }
 
-fn fits(round: Round, singer: Singer, boat: Boat) -> Bool {
-  claim result == joins_in(round, singer, boat)
+fn fits(round: Round, aim: Aim, boat: Boat) -> Bool {
+  claim result == joins_in(round, aim, boat)
 
   for other, entry in round.boats {
     moored = entry else continue
-    if other == singer { continue }
-    for listener in round.lake.listeners {
-      if not are_in_harmony(round.lake.tune, boat, moored, listener) { return false }
-    }
+    if other == aim.singer or aim.left_out.has(other) { continue }
+    if not agree(round.lake, boat, moored) { return false }
   }
 
   true
 }
 
 // Returns none if no starting beat would mend the voice at that spot.
-pub fn shade(round: Round, singer: Singer, spot: Spot) -> Shade? {
-  require singer < round.boats.size
+pub fn shade(round: Round, aim: Aim, spot: Spot) -> Shade? {
+  require aim.singer < round.boats.size
   claim (result is not none)
-    == any start in 0..round.lake.tune.beats() { mends(round, singer, Boat { spot, start }) }
+    == any start in 0..round.lake.tune.beats() { mends(round, aim, Boat { spot, start }) }
   claim (result == :same_beat)
-    == (round.boats[singer] is some(boat) and mends(round, singer, Boat { ..boat, spot }))
+    == (round.boats[aim.singer] is some(boat) and mends(round, aim, Boat { ..boat, spot }))
 
-  if round.obstacle(singer, spot) is not none { return none }
-  if round.boats[singer] is some(boat) and fits(round, singer, Boat { ..boat, spot }) {
+  if round.obstacle(aim.singer, spot) is not none { return none }
+  if round.boats[aim.singer] is some(boat) and fits(round, aim, Boat { ..boat, spot }) {
     return :same_beat
   }
 
   for start in 0..round.lake.tune.beats() {
-    if fits(round, singer, Boat { spot, start }) { return :new_beat }
+    if fits(round, aim, Boat { spot, start }) { return :new_beat }
   }
 
   none
@@ -63,7 +64,7 @@ pub fn shade(round: Round, singer: Singer, spot: Spot) -> Shade? {
 pub proof fn no_winning_move_is_hidden(before: Round, after: Round, singer: Singer) {
   require singer < before.boats.size, after.is_unchanged_but_for(singer, before), wins(after)
 
-  claim after.boats[singer] is some(boat) and shade(before, singer, boat.spot) is not none
+  claim after.boats[singer] is some(boat) and shade(before, Aim { singer }, boat.spot) is not none
 }
 
 // If the other boats are all moored and agree among themselves, then mending the last voice wins,
@@ -79,7 +80,7 @@ pub proof fn mending_the_last_voice_wins(
   require others.is_unchanged_but_for(singer, before), others.boats[singer] is none
   require every other in 0..before.boats.size { other == singer or before.boats[other] is not none }
   require every listener in before.lake.listeners { hearing.satisfies(others, listener) }
-  require mends(before, singer, boat)
+  require mends(before, Aim { singer }, boat)
   require after.is_unchanged_but_for(singer, before), after.boats[singer] == boat
 
   claim wins(after)
