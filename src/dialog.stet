@@ -4,6 +4,7 @@ import ./chart
 import ./command { Command, Misread, Verb }
 import ./finale
 import ./game { Game, Objection, is_carried_out, keeps_score }
+import ./grouping
 import ./hearing
 import ./mending { Aim }
 import ./report
@@ -104,17 +105,36 @@ fn shading(round: Round, singer: Singer) -> List<Text> {
   require singer < round.boats.size
 
   name = cast.singer_name(singer)
-  aim = Aim { singer }
+  aim = grouping.choose_aim(round, singer)
   shades = round.lake.squares().filter_map(spot => mending.shade(round, aim, spot))
   if shades.is_empty() {
     return ["No mooring can mend {name}'s voice. Another boat has to move or change its beat."]
   }
 
-  moorings = shades.size.with_noun("mooring", "moorings")
-  ["{moorings} could mend {name}'s voice, if the other boats stay as they are.", ""]
+  shading_heading(round, aim, shades.size)
+    + [""]
     + chart.draw(round, aim)
     + [""]
     + shading_key(round, aim)
+}
+
+fn shading_heading(round: Round, aim: Aim, count: Size) -> List<Text> {
+  name = cast.singer_name(aim.singer)
+  moorings = count.with_noun("mooring", "moorings")
+  if aim.left_out.is_empty() {
+    return ["{moorings} could mend {name}'s voice, if the other boats stay as they are."]
+  }
+
+  [
+    "The other voices disagree, so this leaves out {names(aim.left_out)}.",
+    "{moorings} could put {name} in harmony with {names(grouping.group(round, aim))}.",
+  ]
+}
+
+fn names(singers: [Singer]) -> Text {
+  require not singers.is_empty()
+
+  report.in_words(singers.map(singer => copy cast.singer_name(singer)))
 }
 
 // The singer's letter hides the shade of their own mooring, so that's put into words.

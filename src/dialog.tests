@@ -3,7 +3,9 @@ import random
 import ./helpers { solutions }
 import ./lake
 import ./lakes
-import ./model { Model, Request, Sitting, Voice, initial, listener_names, singer_names, square }
+import ./model {
+  Advice, Model, Request, Sitting, Voice, initial, listed, listener_names, singer_names, square,
+}
 
 fn said(edit game: Game, line: Str) -> List<Text> {
   :say(lines) = respond(edit game, line) else panic("no answer")
@@ -35,7 +37,7 @@ fn check_scene(sitting: Sitting, lines: [Text]) {
   }
 }
 
-fn check_chart(model: Model, chosen: Int?, lines: [Text]) {
+fn check_chart(model: Model, chosen: Advice?, lines: [Text]) {
   columns = model.lake.rows[0].size
   boats = boat_table(model)
   expect lines.size == 1 + model.lake.rows.size and boats.size < lines.size
@@ -131,32 +133,40 @@ fn expected_pointer(sitting: Sitting) -> Text {
 
 fn check_shading(model: Model, singer: Int, lines: [Text]) {
   name = singer_names[singer]
-  var count = 0
-  for row, grounds in model.lake.rows {
-    for column in 0..grounds.size {
-      if model.shade(singer, column, row) is not none { count += 1 }
-    }
-  }
-
-  if count == 0 {
+  chosen = model.advice(singer)
+  if chosen is some(advice) and model.count_shaded(advice) > 0 {
+    parts = paragraphs(lines)
+    expect parts.size == 3
+    expect parts[0] == expected_heading(model, advice)
+    check_chart(model, advice, parts[1])
+    expect parts[2] == expected_key(model, advice)
+  } else {
     expect lines
       == ["No mooring can mend {name}'s voice. Another boat has to move or change its beat."]
-    return
   }
-
-  parts = paragraphs(lines)
-  expect parts.size == 3
-  moorings = if count == 1 { "mooring" } else { "moorings" }
-  expect parts[0]
-    == ["{count} {moorings} could mend {name}'s voice, if the other boats stay as they are."]
-  check_chart(model, singer, parts[1])
-  expect parts[2] == expected_key(model, singer)
 }
 
-fn expected_key(model: Model, singer: Int) -> List<Text> {
+fn expected_heading(model: Model, advice: Advice) -> List<Text> {
+  (name, count) = (singer_names[advice.singer], model.count_shaded(advice))
+  moorings = if count == 1 { "mooring" } else { "moorings" }
+  outside = model.other_singers(advice.singer).filter(other => not advice.group.has(other))
+  if outside.is_empty() {
+    return ["{count} {moorings} could mend {name}'s voice, if the other boats stay as they are."]
+  }
+
+  [
+    "The other voices disagree, so this leaves out {roll_call(outside)}.",
+    "{count} {moorings} could put {name} in harmony with {roll_call(advice.group)}.",
+  ]
+}
+
+fn roll_call(singers: [Int]) -> Text { listed(singers.map(singer => copy singer_names[singer])) }
+
+fn expected_key(model: Model, advice: Advice) -> List<Text> {
+  singer = advice.singer
   voice = model.voices[singer] else return ["+ works, if you find the right starting beat."]
   (name, place) = (singer_names[singer], square(voice.column, voice.row))
-  staying = match model.shade(singer, voice.column, voice.row) {
+  staying = match model.shade(advice, voice.column, voice.row) {
     none => "{name} can't stay at {place}."
     some('*') => "{name} already fits at {place}."
     some(_) => "{name} could stay at {place}, on another beat."

@@ -54,8 +54,28 @@ test "mend says whether a voice can stay where it is, and when nothing can help"
     expect answers("moor a c2 0\nmoor b d2 3\nmend b").ends_with("Ben already fits at d2.")
     expect answers("moor a c2 0\nmoor b d2 0\nmend b")
       .ends_with("Ben could stay at d2, on another beat.")
-    expect answers("lake 3\nmoor a d2 0\nmoor b e2 0\nmend c")
+
+    // Ada and Ben agree, but leave no room.
+    expect answers("lake 4\nmoor a c2 0\nmoor b f2 0\nmend c")
       .ends_with("No mooring can mend Cleo's voice. Another boat has to move or change its beat.")
+
+    // Ben and Cleo disagree, and Ada could join neither.
+    expect answers("lake 4\nmoor a f3 6\nmoor b b3 2\nmoor c h4 4\nmend a")
+      .ends_with("No mooring can mend Ada's voice. Another boat has to move or change its beat.")
+  })
+}
+
+// The answer to the one line that follows some moves.
+fn answer_after(moves: Str, line: Str) -> Text {
+  copy answers(moves + line).trim_prefix(answers(moves) + "\n\n")
+}
+
+test "mend leaves out one of two voices that are out of step" with scenarios {
+  with_game(() => {
+    expect answer_after("lake 3\nmoor a d2 0\nmoor b e2 0\n", "mend c").starts_with("""
+      The other voices disagree, so this leaves out Ben.
+      14 moorings could put Cleo in harmony with Ada.
+      """)
   })
 }
 

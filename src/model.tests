@@ -54,21 +54,78 @@ pub fn Model.is_won(self) -> Bool {
   true
 }
 
+// The voice that `mend` is asked about, and the singers that it shades against.
+pub data Advice { singer: Int, group: List<Int> }
+
+fn Model.voice(self, singer: Int) -> Voice { @voices[singer] else panic("ashore") }
+
+pub fn Model.other_singers(self, singer: Int) -> List<Int> {
+  @moored().map(((other, _)) => other).filter(other => other != singer)
+}
+
+fn Model.all_agree(self, group: [Int]) -> Bool {
+  group.all(one => group.all(other => one == other or @agree(@voice(one), @voice(other))))
+}
+
+fn Model.joins(self, advice: Advice, voice: Voice) -> Bool {
+  @allows(advice.singer, voice) and advice.group.all(other => @agree(voice, @voice(other)))
+}
+
+// The ways to pick some of the singers, in alphabetical order.
+fn picks(singers: [Int], count: Int) -> List<List<Int>> {
+  if count == 0 { return [[]] }
+  var found = List<List<Int>>()
+  for at, first in singers {
+    for rest in picks(singers[at + 1..], count - 1) { found.push([first] + rest) }
+  }
+
+  found
+}
+
+// Returns none if the others disagree, and there's no group among them.
+pub fn Model.advice(self, singer: Int) -> Advice? {
+  others = @other_singers(singer)
+  if @all_agree(others) { return Advice { singer, group: others } }
+  for size in reverse 1..others.size {
+    tied = picks(others, size)
+      .map(group => Advice { singer, group })
+      .filter(advice => @all_agree(advice.group) and @count_shaded(advice) > 0)
+    for advice in tied {
+      if @voices[singer] is some(voice) and @joins(advice, voice) { return advice }
+    }
+
+    if not tied.is_empty() { return tied[0] }
+  }
+
+  none
+}
+
+pub fn Model.count_shaded(self, advice: Advice) -> Int {
+  var count = 0
+  for row, grounds in @lake.rows {
+    for column in 0..grounds.size {
+      if @shade(advice, column, row) is not none { count += 1 }
+    }
+  }
+
+  count
+}
+
 // The shade that the map should show at a square, unless a boat covers it.
-pub fn Model.shade(self, singer: Int, column: Int, row: Int) -> u8? {
-  own = @voices[singer]
-  if own is some(voice) and @fits(singer, Voice { column, row, start: voice.start }) { return '*' }
+pub fn Model.shade(self, advice: Advice, column: Int, row: Int) -> u8? {
+  own = @voices[advice.singer]
+  if own is some(voice) and @joins(advice, Voice { column, row, start: voice.start }) { return '*' }
   for start in 0..@length() {
-    if @fits(singer, Voice { column, row, start }) { return '+' }
+    if @joins(advice, Voice { column, row, start }) { return '+' }
   }
 
   none
 }
 
 // What the map shows at a square, with the shading for a chosen singer.
-pub fn Model.symbol(self, chosen: Int?, column: Int, row: Int) -> Text {
+pub fn Model.symbol(self, chosen: Advice?, column: Int, row: Int) -> Text {
   if @owner(column, row) is some(singer) { return initial(singer) }
-  if chosen is some(singer) and @shade(singer, column, row) is some(shade) {
+  if chosen is some(advice) and @shade(advice, column, row) is some(shade) {
     return "{Char(shade)}"
   }
 
@@ -176,7 +233,7 @@ pub fn Model.complaints(self, listener: Size) -> List<Text> {
   found
 }
 
-fn listed(items: [Text]) -> Text {
+pub fn listed(items: [Text]) -> Text {
   match items {
     [only] => only
     [first, second] => "{first} and {second}"

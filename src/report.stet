@@ -90,7 +90,7 @@ fn slip(tune: Tune, lead: Entry, entry: Entry) -> Int {
 }
 
 // Joins items as in "A, B and C".
-fn in_words(items: [Text]) -> Text {
+pub fn in_words(items: [Text]) -> Text {
   require not items.is_empty()
 
   last = items.size - 1
