@@ -317,6 +317,23 @@ test "boats that are scattered far from any win are reported as the model says" 
   }
 }
 
+// Scattered boats seldom form a group of more than one, so here each boat joins some of the others.
+test "boats that agree in rival groups are mended as the model says" (seed: u64) {
+  var rng = random.new(seed), trial = Trial()
+  trial.ask(:lake([5, 7, 8][rng.below(3)]))  // These have four singers or more.
+  singers = trial.sitting.here().voices.size
+  for singer in 0..singers {
+    model = trial.sitting.here()
+    group = model.other_singers(singer).filter(_ => rng.below(2) == 0)
+    var places = model.places(Advice { singer, group })
+    if places.is_empty() { places = model.places(Advice { singer, group: [] }) }
+    place = places[rng.below(places.size)]
+    trial.ask(:moor(singer, place.column, place.row, place.start))
+  }
+
+  for singer in 0..singers { trial.ask(:mend(singer)) }
+}
+
 // Generated games are seldom long enough to win more than a few lakes.
 test "the lakes can be won from any one onward or backward, and stay marked once they're cleared" {
   count = lakes.all.size

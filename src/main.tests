@@ -79,6 +79,167 @@ test "mend leaves out one of two voices that are out of step" with scenarios {
   })
 }
 
+test "mend shades against the largest group, and moves no boat" with scenarios {
+  moves = "lake 5\nmoor a h5 7\nmoor b c5 3\nmoor c i6 11\nmoor d i7 6\n"
+  with_game(() => {
+    expect answer_after(moves, "mend d") == """
+      The other voices disagree, so this leaves out Ada.
+      3 moorings could put Dev in harmony with Ben and Cleo.
+
+          a b c d e f g h i j k l m
+       1  # # # # # # # # # # 1 # #   Singer  At   Beat   Delay to  1  2  3  4
+       2  # # . . . # # # . . . # #   Ada     h5      7             7  4  8  5
+       3  # . . . . 2 # # . . . . #   Ben     c5      3            12  5  3 10
+       4  3 . . . . # # # . . . . #   Cleo    i6     11             7  6 10  5
+       5  # . B . . . # A * . . . 4   Dev     i7      6             8  7 11  6
+       6  # # + . . . . . C . . # #
+       7  # # # . . . . . D . # # #
+       8  # # # # # # # # # # # # #
+
+      * works on beat 6, and + on another starting beat.
+      Dev could stay at i7, on another beat.
+      """
+    expect answer_after(moves + "mend d\n", "look") == answer_after(moves, "look")
+  })
+}
+
+test "mend leaves out one of two voices that are on the same phrase" with scenarios {
+  moves = "lake 3\nmoor a d2 0\nmoor b c3 10\n"
+  with_game(() => {
+    expect answer_after(moves, "mend c") == """
+      The other voices disagree, so this leaves out Ben.
+      13 moorings could put Cleo in harmony with Ada.
+
+          a b c d e f g h i j
+       1  # # # # # # # # # #   Singer  At   Beat   Delay to  1  2
+       2  # # # A . + . 1 # #   Ada     d2      0             4  5
+       3  # . B . + . + . . #   Ben     c3     10             6  3
+       4  # + . + . + . + + #   Cleo    ashore
+       5  # 2 + . + . + . # #
+       6  # # # # + . + # # #
+       7  # # # # # # # # # #
+
+      + works, if you find the right starting beat.
+      """
+  })
+}
+
+test "mend prefers a group that the voice fits, and keeps voices that agree" with scenarios {
+  moves = "lake 3\nmoor a d5 2\nmoor b i3 8\nmoor c f3 3\n"
+  with_game(() => {
+    expect answer_after(moves, "mend b") == """
+      The other voices disagree, so this leaves out Ada.
+      12 moorings could put Ben in harmony with Cleo.
+
+          a b c d e f g h i j
+       1  # # # # # # # # # #   Singer  At   Beat   Delay to  1  2
+       2  # # # . + . + 1 # #   Ada     d5      2             7  2
+       3  # + . + . C . + B #   Ben     i3      8             2  9
+       4  # . + . + . + . . #   Cleo    f3      3             3  6
+       5  # 2 . A . + . + # #
+       6  # # # # . * . # # #
+       7  # # # # # # # # # #
+
+      * works on beat 8, and + on another starting beat.
+      Ben already fits at i3.
+      """
+
+    expect answer_after(moves, "mend a") == """
+      4 moorings could mend Ada's voice, if the other boats stay as they are.
+
+          a b c d e f g h i j
+       1  # # # # # # # # # #   Singer  At   Beat   Delay to  1  2
+       2  # # # . . . . 1 # #   Ada     d5      2             7  2
+       3  # . . + . C . . B #   Ben     i3      8             2  9
+       4  # . . . + . . . . #   Cleo    f3      3             3  6
+       5  # 2 . A . + . . # #
+       6  # # # # . + . # # #
+       7  # # # # # # # # # #
+
+      * works on beat 2, and + on another starting beat.
+      Ada can't stay at d5.
+      """
+  })
+}
+
+test "mend leaves out as many voices as it has to" with scenarios {
+  moves = "lake 5\nmoor a k6 0\nmoor b c2 7\nmoor c i2 4\nmoor d d7 3\n"
+  with_game(() => {
+    expect answer_after(moves, "mend a") == """
+      The other voices disagree, so this leaves out Ben and Cleo.
+      3 moorings could put Ada in harmony with Dev.
+
+          a b c d e f g h i j k l m
+       1  # # # # # # # # # # 1 # #   Singer  At   Beat   Delay to  1  2  3  4
+       2  # # B . . # # # C . * # #   Ada     k6      0             5  8 12  3
+       3  # . . . . 2 # # . . . . #   Ben     c2      7             9  4  4 13
+       4  3 . . . . # # # . . . . #   Cleo    i2      4             3  4 10  7
+       5  # . . + . . # . . . . . 4   Dev     d7      3            13  6  6 11
+       6  # # . + . . . . . . A # #
+       7  # # # D . . . . . . # # #
+       8  # # # # # # # # # # # # #
+
+      * works on beat 0, and + on another starting beat.
+      Ada can't stay at k6.
+      """
+  })
+}
+
+test "mend chooses a group for each voice on the largest lake" with scenarios {
+  moves = "lake 8\nmoor a e2 0\nmoor b g9 0\nmoor c j6 9\nmoor d m5 4\nmoor e m8 0\n"
+  with_game(() => {
+    expect answer_after(moves, "mend e") == """
+      The other voices disagree, so this leaves out Ada.
+      3 moorings could put Eli in harmony with Ben, Cleo and Dev.
+
+          a b c d e f g h i j k l m n o
+       1  # # # # # # 1 # # # # # # # #   Singer  At   Beat   Delay to  1  2  3  4  5
+       2  # # # 2 A . . . . , , # # # #   Ada     e2      0             3  1  3 13 14
+       3  # # . . . . . . . . . , , # #   Ben     g9      0             8 10  6 12  5
+       4  # . . . . 3 . . . . . . . . #   Cleo    j6      9             8 10  6  6  5
+       5  # . . . # # # . . . , . D . 4   Dev     m5      4            10 12  8  2  7
+       6  # , . . . # * . . C , , . . #   Eli     m8      0            13 15 11  5  4
+       7  # , , . . . . . . . . . . . #
+       8  # # . . . . . # # . . . E # #
+       9  # # # # . . B # # * . # # # #
+      10  # # # # # # # # # # 5 # # # #
+
+      * works on beat 0, and + on another starting beat.
+      Eli could stay at m8, on another beat.
+      """
+
+    expect answer_after(moves, "mend a") == """
+      The other voices disagree, so this leaves out Eli.
+      2 moorings could put Ada in harmony with Ben, Cleo and Dev.
+
+          a b c d e f g h i j k l m n o
+       1  # # # # # # 1 # # # # # # # #   Singer  At   Beat   Delay to  1  2  3  4  5
+       2  # # # 2 A . . . . , , # # # #   Ada     e2      0             3  1  3 13 14
+       3  # # . . . . . . . . . , , # #   Ben     g9      0             8 10  6 12  5
+       4  # . . . . 3 . . . . . . . . #   Cleo    j6      9             8 10  6  6  5
+       5  # . . . # # # . . . , . D . 4   Dev     m5      4            10 12  8  2  7
+       6  # , . . . # * . . C , , . . #   Eli     m8      0            13 15 11  5  4
+       7  # , , . . . . . . . . . . . #
+       8  # # . . . . . # # . . . E # #
+       9  # # # # . . B # # * . # # # #
+      10  # # # # # # # # # # 5 # # # #
+
+      * works on beat 0, and + on another starting beat.
+      Ada can't stay at e2.
+      """
+  })
+}
+
+test "a voice that mend leaves out still counts toward winning" with scenarios {
+  moves = winning_moves(5) + "beat a 1\n"
+  with_game(() => {
+    advice = answer_after(moves, "mend d")
+    expect advice.contains("leaves out Ada.") and advice.ends_with("Dev already fits at g7.")
+    expect not answer_after(moves + "mend d\n", "moor d g7").contains("falls into step")
+    expect answer_after(moves + "mend d\n", "beat a 0").contains("falls into step")
+  })
+}
+
 test "a win is announced, and marked in the list of lakes" with scenarios {
   with_game(() => {
     expect not answers("moor a c2 0\nmoor b d2 2").contains("falls into step")

@@ -100,6 +100,18 @@ pub fn Model.advice(self, singer: Int) -> Advice? {
   none
 }
 
+// Every mooring and beat from which the voice would agree with the group.
+pub fn Model.places(self, advice: Advice) -> List<Voice> {
+  var voices = List<Voice>()
+  for row, grounds in @lake.rows {
+    for column in 0..grounds.size {
+      for start in 0..@length() { voices.push(Voice { column, row, start }) }
+    }
+  }
+
+  voices.filter(voice => @joins(advice, voice))
+}
+
 pub fn Model.count_shaded(self, advice: Advice) -> Int {
   var count = 0
   for row, grounds in @lake.rows {

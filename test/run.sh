@@ -31,9 +31,16 @@ yes look | { timeout 20 "$PROGRAM" 2> errors || echo $? > status; } | head -n 1 
 test "$(cat status)" = 141
 test ! -s errors
 
-# A long sitting on the largest lake, which asks for the costliest answer each time.
+# A long sitting on the largest lake, which asks for the shading each time.
 {
   printf 'lake 8\nmoor a h4 0\nmoor b k4 6\nmoor c n4 12\nmoor d m7 13\n'
   yes 'mend e' | head -n 5000
 } | "$PROGRAM" > out
 test "$(grep -c "could mend Eli's voice" out)" = 5000
+
+# The same when the other voices disagree, which costs more, since a group has to be chosen.
+{
+  printf 'lake 8\nmoor a m8 4\nmoor b j9 12\nmoor c j6 0\nmoor d g9 6\nmoor e g6 6\n'
+  yes 'mend e' | head -n 5000
+} | "$PROGRAM" > out
+test "$(grep -c 'could put Eli in harmony with Ada, Cleo and Dev' out)" = 5000
