@@ -1,25 +1,96 @@
 // Chooses the voices that `mend` leaves out, when the others disagree among themselves.
-import ./hearing { agree }
-import ./mending { Aim, shade }
-import ./round { Round, Singer }
+import ./hearing { agree, sound_well, wins }
+import ./mending { Aim, mends, shade }
+import ./round { Boat, Round, Singer }
+import ./lake { Spot }
+
+spec fn is_in_group(round: Round, aim: Aim, other: Int) -> Bool {
+  0 <= other < round.boats.size
+    and round.boats[other] is not none
+    and other != aim.singer
+    and not aim.left_out.has(other)
+}
+
+// Whether every two voices of the group agree.
+spec fn is_united(round: Round, aim: Aim) -> Bool {
+  every i in 0..round.boats.size {
+    every j in 0..round.boats.size {
+      if i != j and is_in_group(round, aim, i) and is_in_group(round, aim, j) {
+        round.boats[i] is some(first)
+          and round.boats[j] is some(second)
+          and every listener in round.lake.listeners {
+            sound_well(round.lake.tune, first, second, listener)
+          }
+      }
+    }
+  }
+}
+
+// Whether the aim keeps one or more voices that agree, and that the singer could join.
+spec fn leaves_a_group(round: Round, aim: Aim) -> Bool {
+  (any other in 0..round.boats.size { is_in_group(round, aim, other) })
+    and is_united(round, aim)
+    and any boat: Boat { mends(round, aim, boat) }
+}
+
+spec fn needs_no_move(round: Round, aim: Aim) -> Bool {
+  round.boats[aim.singer] is some(boat) and mends(round, aim, boat)
+}
+
+// The largest group comes first, then one that the voice already fits, then the alphabet decides.
+spec fn is_as_good(round: Round, aim: Aim, rival: Aim) -> Bool {
+  if aim.left_out.size != rival.left_out.size { return aim.left_out.size < rival.left_out.size }
+  if needs_no_move(round, aim) != needs_no_move(round, rival) { return needs_no_move(round, aim) }
+  group(round, aim) <= group(round, rival)
+}
+
+// This also means that nobody is listed twice.
+spec fn is_alphabetical(singers: [Singer]) -> Bool {
+  every j in 0..singers.size {
+    every i in 0..j { singers[i] < singers[j] }
+  }
+}
+
+// Whether those left out are other moored singers, in alphabetical order.
+spec fn is_well_formed(round: Round, aim: Aim) -> Bool {
+  is_alphabetical(aim.left_out)
+    and every other in aim.left_out { is_in_group(round, Aim { singer: aim.singer }, other) }
+}
 
 // Leaves out nobody if the other voices agree, or if there's no group that the singer could join.
 pub fn choose_aim(round: Round, singer: Singer) -> Aim {
   require singer < round.boats.size
+  claim result.singer == singer and is_well_formed(round, result)
+  claim if is_united(round, Aim { singer }) { result.left_out.is_empty() }
+  claim result.left_out.is_empty() or leaves_a_group(round, result)
+
+  // If there's any group, the voices that are kept agree, and no group is better.
+  claim every rival: Aim {
+    if rival.singer == singer and is_well_formed(round, rival) and leaves_a_group(round, rival) {
+      is_united(round, result) and is_as_good(round, result, rival)
+    }
+  }
 
   everyone = Aim { singer }
   if group_agrees(round, everyone) { return everyone }
   aims = subsets(group(round, everyone)).map(left_out => Aim { singer, left_out })
   workable = aims.filter(aim => is_workable(round, aim))
+  prove every rival: Aim {
+    if rival.singer == singer and is_well_formed(round, rival) { aims.has(rival) }
+  }
+
   workable.min_by(aim => (aim.left_out.size, not already_fits(round, aim), group(round, aim)))
     else everyone
 }
 
 // The other moored singers who aren't left out, in alphabetical order.
 pub fn group(round: Round, aim: Aim) -> List<Singer> {
+  claim is_alphabetical(result)
+  claim every other: Singer { result.has(other) == is_in_group(round, aim, other) }
+
   var members = List<Singer>()
   for other, entry in round.boats {
-    if entry is not none and other != aim.singer and not aim.left_out.has(other) {
+    if entry is not none and other != aim.singer and not aim.left_out.has(Singer(other)) {
       members.push(other)
     }
   }
@@ -27,15 +98,44 @@ pub fn group(round: Round, aim: Aim) -> List<Singer> {
   members
 }
 
-// Each subset keeps the singers' order.
 fn subsets(singers: [Singer]) -> List<List<Singer>> {
+  proved require is_alphabetical(singers)
+  claim every subset: List<Singer> { result.has(subset) == is_subset(subset, singers) }
+
   var found: List<List<Singer>> = [[]]
-  for singer in singers { found += found.map(subset => subset + [singer]) }
+  for at, singer in singers {
+    invariant every subset: List<Singer> { found.has(subset) == is_subset(subset, singers[..at]) }
+
+    longer = found.map(subset => subset + [singer])
+    prove every subset: List<Singer> {
+      if is_subset(subset, singers[..at + 1]) { found.has(subset) or longer.has(subset) }
+    } by {
+      only_the_last_can_be_new(subset, singers, at)
+    }
+
+    prove every subset in longer { is_subset(subset, singers[..at + 1]) }
+    prove every subset in found { is_subset(subset, singers[..at + 1]) }
+    found += longer
+  }
+
   found
+}
+
+spec fn is_subset(subset: [Singer], singers: [Singer]) -> Bool {
+  is_alphabetical(subset) and every singer in subset { singers.has(singer) }
+}
+
+proof fn only_the_last_can_be_new(subset: [Singer], singers: [Singer], at: Size) {
+  require at < singers.size, is_alphabetical(singers)
+  claim if is_subset(subset, singers[..at + 1]) and not is_subset(subset, singers[..at]) {
+    rest = subset[..subset.size - 1]
+    is_subset(rest, singers[..at]) and subset == rest + [singers[at]]
+  }
 }
 
 fn is_workable(round: Round, aim: Aim) -> Bool {
   require aim.singer < round.boats.size
+  claim result == leaves_a_group(round, aim)
 
   not group(round, aim).is_empty()
     and group_agrees(round, aim)
@@ -43,12 +143,15 @@ fn is_workable(round: Round, aim: Aim) -> Bool {
 }
 
 fn group_agrees(round: Round, aim: Aim) -> Bool {
+  claim result == is_united(round, aim)
+
   members = group(round, aim)
-  for i in members {
-    for j in members {
-      if i != j and round.boats[i] is some(first) and round.boats[j] is some(second) {
-        if not agree(round.lake, first, second) { return false }
-      }
+  for i, entry in round.boats {
+    first = entry else continue
+    for j, other in round.boats {
+      second = other else continue
+      are_members = members.has(Singer(i)) and members.has(Singer(j))
+      if i != j and are_members and not agree(round.lake, first, second) { return false }
     }
   }
 
@@ -57,6 +160,42 @@ fn group_agrees(round: Round, aim: Aim) -> Bool {
 
 fn already_fits(round: Round, aim: Aim) -> Bool {
   require aim.singer < round.boats.size
+  claim result == needs_no_move(round, aim)
 
   round.boats[aim.singer] is some(boat) and shade(round, aim, boat.spot) == :same_beat
+}
+
+// If the player could win by moving one boat, its new mooring is shaded.
+pub proof fn no_winning_move_is_hidden(before: Round, after: Round, singer: Singer) {
+  require singer < before.boats.size, after.is_unchanged_but_for(singer, before), wins(after)
+
+  claim after.boats[singer] is some(boat)
+    and shade(before, choose_aim(before, singer), boat.spot) is not none
+
+  prove is_united(before, Aim { singer })
+  prove choose_aim(before, singer) == Aim { singer }
+  prove after.boats[singer] is some(boat) and mends(before, Aim { singer }, boat)
+}
+
+// Whatever the rule for choosing says, the player is never sent to join two voices that clash.
+pub proof fn nothing_is_shaded_against_a_clash(round: Round, singer: Singer, spot: Spot) {
+  require singer < round.boats.size
+
+  claim if shade(round, choose_aim(round, singer), spot) is not none {
+    is_united(round, choose_aim(round, singer))
+  }
+
+  // A voice that could join all the others could join the first of them, who'd be a group.
+  everyone = Aim { singer }
+  others = group(round, everyone)
+  if shade(round, everyone, spot) is not none and not is_united(round, everyone) {
+    prove not others.is_empty()
+    first_alone = Aim { singer, left_out: others[1..] }
+    prove is_in_group(round, first_alone, others[0])
+    prove every other: Singer {
+      if is_in_group(round, first_alone, other) { other == others[0] }
+    }
+
+    prove is_well_formed(round, first_alone) and leaves_a_group(round, first_alone)
+  }
 }

@@ -69,12 +69,29 @@ pub fn Lake.new(name: Str, advice: Str, tune: Tune, chart: Str) -> Lake {
 
 // Every square of the map, row by row.
 pub fn Lake.squares(self) -> List<Spot> {
-  var result = List<Spot>()
+  claim every spot: Spot { result.has(spot) == (@ground_at(spot) is not none) }
+
+  var found = List<Spot>()
   for row, grounds in @rows {
-    for column in 0..grounds.size { result.push(Spot { column, row }) }
+    invariant every spot: Spot {
+      found.has(spot) == (spot.row < row and @ground_at(spot) is not none)
+    }
+
+    for column in 0..grounds.size {
+      invariant every spot: Spot {
+        found.has(spot)
+          == if spot.row == row {
+            spot.column < column
+          } else {
+            spot.row < row and @ground_at(spot) is not none
+          }
+      }
+
+      found.push(Spot { column, row })
+    }
   }
 
-  result
+  found
 }
 
 // Returns none for a spot that's off the map.

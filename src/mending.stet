@@ -33,7 +33,7 @@ fn fits(round: Round, aim: Aim, boat: Boat) -> Bool {
 
   for other, entry in round.boats {
     moored = entry else continue
-    if other == aim.singer or aim.left_out.has(other) { continue }
+    if other == aim.singer or aim.left_out.has(Singer(other)) { continue }
     if not agree(round.lake, boat, moored) { return false }
   }
 
@@ -58,13 +58,6 @@ pub fn shade(round: Round, aim: Aim, spot: Spot) -> Shade? {
   }
 
   none
-}
-
-// If the player could win by moving one boat, its new mooring is shaded.
-pub proof fn no_winning_move_is_hidden(before: Round, after: Round, singer: Singer) {
-  require singer < before.boats.size, after.is_unchanged_but_for(singer, before), wins(after)
-
-  claim after.boats[singer] is some(boat) and shade(before, Aim { singer }, boat.spot) is not none
 }
 
 // If the other boats are all moored and agree among themselves, then mending the last voice wins,
