@@ -114,7 +114,6 @@ fn subsets(singers: [Singer]) -> List<List<Singer>> {
     }
 
     prove every subset in longer { is_subset(subset, singers[..at + 1]) }
-    prove every subset in found { is_subset(subset, singers[..at + 1]) }
     found += longer
   }
 
@@ -172,6 +171,7 @@ pub proof fn no_winning_move_is_hidden(before: Round, after: Round, singer: Sing
   claim after.boats[singer] is some(boat)
     and shade(before, choose_aim(before, singer), boat.spot) is not none
 
+  // One move can only win if the others already agree, and then nobody is left out.
   prove is_united(before, Aim { singer })
   prove choose_aim(before, singer) == Aim { singer }
   prove after.boats[singer] is some(boat) and mends(before, Aim { singer }, boat)
@@ -189,7 +189,6 @@ pub proof fn nothing_is_shaded_against_a_clash(round: Round, singer: Singer, spo
   everyone = Aim { singer }
   others = group(round, everyone)
   if shade(round, everyone, spot) is not none and not is_united(round, everyone) {
-    prove not others.is_empty()
     first_alone = Aim { singer, left_out: others[1..] }
     prove is_in_group(round, first_alone, others[0])
     prove every other: Singer {

@@ -73,10 +73,6 @@ pub fn Lake.squares(self) -> List<Spot> {
 
   var found = List<Spot>()
   for row, grounds in @rows {
-    invariant every spot: Spot {
-      found.has(spot) == (spot.row < row and @ground_at(spot) is not none)
-    }
-
     for column in 0..grounds.size {
       invariant every spot: Spot {
         found.has(spot)
