@@ -43,6 +43,19 @@ No starting beat can please them both, but `mend b` shows where Ben could go, an
      5  # # # # . + # # #
      6  # # # # # # # # #
 
+Two voices *agree* if every listener hears them a whole number of phrases apart, and not on the same
+phrase. If the other moored voices disagree among themselves, `mend` shades against the largest
+group of them that agrees and that the chosen voice could join. After `lake 3`, `moor a d2 0` and
+`moor b c3 10`, `mend c` begins:
+
+    The other voices disagree, so this leaves out Ben.
+    13 moorings could put Cleo in harmony with Ada.
+
+On a tie it prefers a group that the voice already agrees with, and then the first in alphabetical
+order. A boat that's left out keeps its mooring and still counts toward winning, so it needs mending
+too. If there's no such group, or the others all agree but leave no room, you're told that no
+mooring can mend the voice.
+
 ## What's proved
 
 - An arrangement is judged a win exactly when every boat is moored and every listener hears the
@@ -50,8 +63,11 @@ No starting beat can please them both, but `mend b` shows where Ben could go, an
 - The beat on which a listener hears a voice is its start plus its distance, counted around the
   tune. A full song's delay changes nothing.
 - A mooring is chosen for shading exactly when it's free and some starting beat there puts the voice
-  in harmony with all the other moored voices, for every listener. So no move that would win is left
-  out. Whether the present beat will do is judged exactly too.
+  in harmony with all the other moored voices that aren't left out, for every listener. No move that
+  would win is left unshaded. Whether the present beat will do is judged exactly too.
+- `mend` leaves out nobody while the other voices agree. Otherwise it finds a group whenever there
+  is one, leaves out as few voices as it can, and breaks ties as above. Only other moored singers are
+  left out, and nothing is ever shaded against two voices that disagree.
 - Boats lie only on open water, one to a mooring, and start on a beat of the tune.
 - A command is accepted exactly when the rules allow it, and then does just what it asks. `moor`,
   `beat` and `lift` change only the named boat on the present lake, and `clear` empties only that
@@ -73,8 +89,9 @@ words. The proof that nothing panics assumes that memory doesn't run out.
 - The limit is 4,096 bytes. A longer line is refused before it ends, and play goes on after it.
 - Everything that's printed. Generated games, which use every kind of move and change lakes, have
   each answer compared with a separate model (src/model.tests). That covers the map and its shading,
-  the table of delays, the listeners' rows, "in harmony", the complaints, whether a boat can stay
-  where it is, the reasons for refusing a move, the list of lakes and the closing song. The welcome,
-  the help, the hints after a mistyped line and the widths of columns have examples.
+  the count and the names that `mend` gives, the table of delays, the listeners' rows, "in harmony",
+  the complaints, whether a boat can stay where it is, the reasons for refusing a move, the list of
+  lakes and the closing song. The welcome, the help, the hints after a mistyped line and the widths
+  of columns have examples.
 - Every lake can be won, and following the shading finds every win.
 - The answers fit in 80 columns, the game stops once its output is lost, and the exit codes are right.
