@@ -19,6 +19,10 @@ None.
 8. A lake is marked as won exactly when I have won it, and stays so until the game ends.
 9. `mend` leaves out no voice while the others all agree, and never more voices than it has to. A
    voice that it leaves out still counts toward winning.
+10. A hint never misleads me. No win takes fewer moves than it says, and from any arrangement its
+    moves are accepted and win in exactly that many.
+11. `hint` moves no boat and marks no lake as won.
+12. A lake's count of hints never falls, and never changes once that lake is won.
 
 ## Other rules
 - Distance is steps along rows and columns. Land and reeds don't slow a voice or turn it aside.
@@ -37,12 +41,23 @@ None.
 - Otherwise it shades against a *group*: one or more of them, every two of which agree, that the
   chosen voice could join from some free mooring, on some beat. It takes the largest, then one that
   the voice already agrees with on its present mooring and beat, then the first in alphabetical order
-  (AB, AC, BC). If there's no group, it says "No mooring can mend …".
+  (AB, AC, BC). If there's no group, it says "No mooring can mend …", which always points to `hint`.
 - That answer names the moored singers who are left out, and then the group, each alphabetically. Its
   count, map and key are judged against the group. A boat that's left out still takes up its mooring.
 - The shading doesn't promise that there's room for the boats that are still ashore.
 - The shading is shown once, when it's asked for. It never names a new beat, which is the player's
   to work out. A boat's own mooring counts among those that could mend it.
+- A *move* is one accepted `moor` with a beat. It's *good* if it lowers by one the fewest moves to any
+  win. Of the good moves, a hint takes one that changes only a beat, then one that takes a moored boat
+  elsewhere, then one from the shore. Ties go to the first singer, then the topmost mooring, then the
+  leftmost, then the lowest beat.
+- A hint's first step gives the fewest moves, any moored singers whom the hinted moves would never
+  change on the way to the win, and who begins. The second adds where, and the third the whole move,
+  which is then repeated. While the boats win, `hint` only says so.
+- Each lake keeps its own step, and starts again whenever its boats change, even if they're put back.
+  A line that leaves them as they were, such as `clear` on an empty lake, doesn't start it again.
+- Each lake counts one hint for each step that's shown before its first win, and none for repeating
+  the third. `clear` keeps the count, and `lakes` gives it unless it's 0.
 - Any lake can be visited at any time. Each keeps its boats until the game ends. Nothing is saved.
 - After the first three lakes, no win sounds the same on every shore.
 - Commands may be in either case, and blank lines are ignored. A mistake is answered with one line on
