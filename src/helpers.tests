@@ -17,6 +17,11 @@ pub fn small_lake() -> Lake {
   Lake("Small Lake", "Try it.", Tune { phrases: 3, phrase_beats: 2 }, chart)
 }
 
+// Two singers and one mooring, so it can't be won.
+pub fn puddle() -> Lake {
+  Lake("Puddle", "Give up.", Tune { phrases: 2, phrase_beats: 2 }, "1.#")
+}
+
 // Moors the boats in the singers' order.
 pub fn arranged(lake: Lake, boats: [Boat]) -> Round {
   var result = Round(lake)
@@ -35,3 +40,7 @@ pub const solutions: List<List<Boat>> = [
   [boat("d2", 0), boat("f2", 10), boat("e6", 9), boat("g6", 3)],
   [boat("h4", 0), boat("k4", 6), boat("n4", 12), boat("m7", 13), boat("g8", 9)],
 ]
+
+// Each lake's wins, apart from swapping singers or starting them all later. These were counted by a
+// separate solver, which uses neither the shading nor the game's search.
+pub const win_counts = [55, 45, 340, 15, 54, 5, 4, 6]

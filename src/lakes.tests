@@ -1,5 +1,5 @@
 import ./hearing
-import ./helpers { arranged, solutions }
+import ./helpers { arranged, solutions, win_counts }
 import ./lake { Spot, delay }
 import ./mending { Aim }
 import ./round { Boat, Round }
@@ -41,9 +41,6 @@ fn wins_from(round: Round, singer: Size, spots: [Spot]) -> List<Round> {
 
   found
 }
-
-// These were counted by a separate solver, which doesn't use the shading.
-const win_counts = [55, 45, 340, 15, 54, 5, 4, 6]
 
 test "following the shading finds every win" {
   number = each(0..all.size)
