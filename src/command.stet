@@ -9,6 +9,7 @@ pub type Command =
   | beat(Singer, Int)
   | lift(Singer)
   | mend(Singer)
+  | hint
   | clear
   | look
   | lakes
@@ -22,6 +23,7 @@ pub table Verb | usage: Str                  | purpose: Str {
   beat         | "beat SINGER BEAT"          | "change a starting beat, as in: beat a 3"
   lift         | "lift SINGER"               | "bring a singer ashore"
   mend         | "mend SINGER"               | "shade the moorings that could mend a voice"
+  hint         | "hint"                      | "get a hint, and again for more of it"
   clear        | "clear"                     | "bring everyone ashore"
   look         | "look"                      | "show this lake again"
   lakes        | "lakes"                     | "list the lakes"
@@ -53,6 +55,7 @@ fn with_operands(verb: Verb, operands: [Str]) -> Command? {
     (:beat, [who, start]) => :beat(singer(who), try start.to_int())
     (:lift, [who]) => :lift(singer(who))
     (:mend, [who]) => :mend(singer(who))
+    (:hint, []) => :hint
     (:clear, []) => :clear
     (:look, []) => :look
     (:lakes, []) => :lakes

@@ -50,6 +50,7 @@ fn spellings(command: Command) -> List<List<Text>> {
     :lift(singer) => [["lift"], names(singer)]
     :mend(singer) => [["mend"], names(singer)]
     :lake(number) => [["lake"], ["{number}"]]
+    :hint => [["hint"]]
     :clear => [["clear"]]
     :look => [["look"]]
     :lakes => [["lakes"]]

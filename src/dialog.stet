@@ -6,7 +6,9 @@ import ./finale
 import ./game { Game, Objection, is_carried_out, keeps_score }
 import ./grouping
 import ./hearing
+import ./hints { HintStep, last_step }
 import ./mending { Aim }
+import ./planning { Move }
 import ./report
 import ./round { Refusal, Round, Singer }
 
@@ -61,6 +63,7 @@ pub fn respond(edit game: Game, line: [u8]) -> Reply {
   match command {
     :moor(_, _, _) | :beat(_, _) | :lift(_) | :clear => :say(scene(game))
     :mend(singer) => :say(shading(game.round(), singer))
+    :hint => :say(hint(game.round(), game.hints[game.current].step))
     :look | :lake(_) | :next => :say(introduction(game))
     :lakes => :say(lake_list(game))
     :help => :say(help())
@@ -150,6 +153,32 @@ fn shading_key(round: Round, aim: Aim) -> List<Text> {
   }
 
   ["* works on beat {boat.start}, and + on another starting beat.", own]
+}
+
+fn hint(round: Round, step: HintStep) -> List<Text> {
+  moves = planning.plan(round) else return ["This lake can't be won."]
+  first = moves.first() else return ["The round is already in step."]
+  var lines: List<Text> = ["This lake can be won in {moves.size.with_noun("move", "moves")}."]
+  untouched = planning.untouched(round, moves)
+  if not untouched.is_empty() { lines.push("{names(untouched)} needn't change.") }
+  lines.push("Begin with {cast.singer_name(first.singer)}.")
+  if step >= 2 { lines.push(where_to(round, first)) }
+  lines.push(if step == last_step { what_to_type(first) } else { "Type `hint` again for more." })
+  lines
+}
+
+fn where_to(round: Round, move: Move) -> Text {
+  (name, spot) = (cast.singer_name(move.singer), move.boat.spot)
+  if round.singer_at(spot) == move.singer {
+    "{name} should stay at {spot.name()}, on another beat."
+  } else {
+    "{name} should go to {spot.name()}."
+  }
+}
+
+fn what_to_type(move: Move) -> Text {
+  initial = cast.letter(move.singer).lower_ascii()
+  "Type `moor {initial} {move.boat.spot.name()} {move.boat.start}`."
 }
 
 fn lake_list(game: Game) -> List<Text> {

@@ -1,6 +1,7 @@
 // One sitting: the boats on every lake, and what each command does to them.
 import ./command { Command }
 import ./hearing
+import ./hints { Hints }
 import ./lake { Spot }
 import ./lakes
 import ./round { Beat, Boat, Refusal, Round, Singer }
@@ -9,9 +10,10 @@ import ./round { Beat, Boat, Refusal, Round, Singer }
 pub type Game {
   pub readonly rounds: List<Round>,
   pub readonly won: List<Bool>,
+  pub readonly hints: List<Hints>,
   pub readonly current: Size,
 }
-  claim @current < @rounds.size and @won.size == @rounds.size
+  claim @current < @rounds.size and @won.size == @rounds.size and @hints.size == @rounds.size
   // No win goes unmarked.
   claim every index in 0..@rounds.size {
     if hearing.wins(@rounds[index]) { @won[index] }
@@ -35,7 +37,8 @@ pub fn Game.new() -> Game {
   }
 
   rounds = lakes.all.map(lake => Round(lake))
-  Game { won: List.filled(rounds.size, false), rounds, current: 0 }
+  hints = List.filled(rounds.size, Hints {})
+  Game { won: List.filled(rounds.size, false), rounds, hints, current: 0 }
 }
 
 pub fn Game.round(self) -> read Round { @rounds[@current] }
@@ -53,7 +56,7 @@ pub spec fn Game.allows(self, command: Command) -> Bool {
     :mend(singer) => singer < round.boats.size
     :lake(number) => 1 <= number <= @rounds.size
     :next => @current < @rounds.size - 1
-    :clear | :look | :lakes | :help | :quit => true
+    :hint | :clear | :look | :lakes | :help | :quit => true
   }
 }
 
@@ -99,7 +102,7 @@ spec fn boats_obey(command: Command, before: Round, after: Round) -> Bool {
       and boat.start == beat
     :lift(singer) => after.is_unchanged_but_for(singer, before) and not is_moored(after, singer)
     :clear => after.lake == before.lake and every entry in after.boats { entry is none }
-    :mend(_) | :look | :lakes | :lake(_) | :next | :help | :quit => after == before
+    :mend(_) | :hint | :look | :lakes | :lake(_) | :next | :help | :quit => after == before
   }
 }
 
@@ -109,6 +112,8 @@ pub fn Game.apply(edit self, command: Command) {
   claim if succeeds { is_carried_out(command, old self, self) }
   claim if fails { self == old self }
 
+  here = @current
+  boats_before = @rounds[here].boats
   match command {
     :moor(singer, spot, start) => {
       moored = @boat_of(singer)
@@ -123,6 +128,7 @@ pub fn Game.apply(edit self, command: Command) {
       @rounds[@current].lift(singer)
     }
     :mend(singer) => { _ = @boat_of(singer) }  // This only checks that they sing here.
+    :hint => if not hearing.is_won(@round()) { @hints[here].advance() }
     :clear => @rounds[@current] = Round(@round().lake)
     :lake(number) => {
       if not 1 <= number <= @rounds.size { fail Objection.no_such_lake }
@@ -134,6 +140,8 @@ pub fn Game.apply(edit self, command: Command) {
     }
     :look | :lakes | :help | :quit => {}
   }
+
+  if @rounds[here].boats != boats_before { @hints[here].step = 0 }
 }
 
 // Returns none for a singer who's ashore, and fails for one who has no part on this lake.

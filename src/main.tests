@@ -240,6 +240,23 @@ test "a voice that mend leaves out still counts toward winning" with scenarios {
   })
 }
 
+test "a hint comes in three steps, and the third is repeated" with scenarios {
+  moves = "lake 5\nmoor a h5 7\nmoor b c5 3\nmoor c i6 11\nmoor d i7 6\n"
+  opening = "This lake can be won in 2 moves.\nBen and Cleo needn't change.\nBegin with Dev.\n"
+  (place, more) = ("Dev should stay at i7, on another beat.\n", "Type `hint` again for more.")
+  with_game(() => {
+    expect answer_after(moves, "hint") == opening + more
+    expect answer_after(moves + "hint\n", "hint") == opening + place + more
+    for earlier in 2..=4 {
+      expect answer_after(moves + "hint\n".repeat(earlier), "hint")
+        == opening + place + "Type `moor d i7 4`."
+    }
+
+    expect answer_after(moves + "hint\nhint\nhint\n", "look") == answer_after(moves, "look")
+    expect answer_after(winning_moves(5), "hint") == "The round is already in step."
+  })
+}
+
 test "a win is announced, and marked in the list of lakes" with scenarios {
   with_game(() => {
     expect not answers("moor a c2 0\nmoor b d2 2").contains("falls into step")
@@ -331,7 +348,7 @@ test "the welcome and the help give the rules, and the help lists every command"
       expect text.contains(". open water   , reeds   # land")
     }
 
-    for verb in "moor beat lift mend clear look lakes lake next help quit".words() {
+    for verb in "moor beat lift mend hint clear look lakes lake next help quit".words() {
       expect help.contains("\n  {verb} ")
     }
   })
@@ -343,6 +360,7 @@ test "each mistake gets one line that explains it" with scenarios {
     expect answers([0xff, 0x1b, '\n']) == "That isn't a command. Type `help` for the list."
     expect answers("lift z") == "Name a singer by their initial or their name, such as a or Ada."
     expect answers("lift") == "Type `lift SINGER` to bring a singer ashore."
+    expect answers("hint a") == "Type `hint` to get a hint, and again for more of it."
     expect answers("lift c") == "Only A to B sing on this lake."
     expect answers("beat b 1") == "Ben is ashore."
     expect answers("lake 9") == "The lakes are numbered 1 to 8."
