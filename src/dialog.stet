@@ -187,8 +187,19 @@ fn lake_list(game: Game) -> List<Text> {
     marker = if index == game.current { ">" } else { " " }
     cast_size =
       "{lake.tune.phrases} singers, {lake.listeners.size.with_noun("listener", "listeners")}"
-    "{marker} {index + 1} {lake.name.pad_end(16)}{cast_size}{if game.won[index] { ", won" } else { "" }}"
+    ending = standing(game.won[index], game.hints[index].count)
+    "{marker} {index + 1} {lake.name.pad_end(16)}{cast_size}{ending}"
   })
+}
+
+fn standing(is_won: Bool, hint_count: u64) -> Text {
+  noun = if hint_count == 1 { "hint" } else { "hints" }
+  match (is_won, hint_count) {
+    (false, 0) => ""
+    (true, 0) => ", won"
+    (false, _) => ", {hint_count} {noun}"
+    (true, _) => ", won with {hint_count} {noun}"
+  }
 }
 
 fn help() -> List<Text> {

@@ -128,7 +128,7 @@ pub fn Game.apply(edit self, command: Command) {
       @rounds[@current].lift(singer)
     }
     :mend(singer) => { _ = @boat_of(singer) }  // This only checks that they sing here.
-    :hint => if not hearing.is_won(@round()) { @hints[here].advance() }
+    :hint => if not hearing.is_won(@round()) { @hints[here].advance(is_free: @won[here]) }
     :clear => @rounds[@current] = Round(@round().lake)
     :lake(number) => {
       if not 1 <= number <= @rounds.size { fail Objection.no_such_lake }

@@ -25,6 +25,33 @@ test "a lake stays won after its boats move" {
   expect game.won[0] and not game.won[1..].has(true)
 }
 
+test "each step of a hint is counted once" {
+  asked = each(0..=5)
+  shown = min(asked, 3)
+  expect after(List.filled_by(asked, _ => "hint"[..])).hints[0]
+    == Hints { step: shown, count: u64(shown) }
+}
+
+test "a hint starts again when the boats change, even if they're put back, and keeps its count" {
+  change = each("moor a d2", "beat a 1", "lift a", "clear", "moor b d2")
+  game = after(["moor a c2 0", "hint", "hint", change, "moor a c2 0", "hint"])
+  expect game.hints[0] == Hints { step: 1, count: 3 }
+}
+
+test "a hint goes on after a line that leaves the boats alone, or a visit to another lake" {
+  second = Hints { step: 2, count: 2 }
+  line = each("moor a c2 0", "moor a c2", "beat a 0", "mend b", "look", "lakes", "help", "lake 1")
+  expect after(["moor a c2 0", "hint", line, "hint"]).hints[0] == second
+  expect after(["hint", "clear", "hint"]).hints[0] == second
+  game = after(["hint", "next", "moor a d2", "hint", "lake 1", "hint"])
+  expect game.hints[..3] == [second, Hints { step: 1, count: 1 }, Hints {}]
+}
+
+test "hints after a lake's first win are free" {
+  game = after(["hint", "moor a c2 0", "moor b d2 3", "hint", "clear", "hint", "hint"])
+  expect game.hints[0] == Hints { step: 2, count: 1 }
+}
+
 test "commands that don't suit this lake are refused" {
   expect after([each("moor c c2", "beat c 0", "lift c", "mend c")]) fails Objection.not_singing
   expect after([each("beat b 0", "lift b")]) fails Objection.ashore(1)

@@ -5,9 +5,12 @@ pub const last_step = 3
 pub type HintStep = Int where 0 <= it <= last_step
 
 // `step` is the latest one shown since the boats changed, or 0 if there's been none.
-pub data Hints { step: HintStep = 0 }
+pub data Hints { step: HintStep = 0, count: u64 = 0 }
 
-pub fn Hints.advance(edit self) {
+pub fn Hints.advance(edit self, is_free: Bool) {
   if @step == last_step { return }
   @step += 1
+
+  // No sitting is long enough to fill the count, but even then it mustn't fall or crash the game.
+  if not is_free and @count < u64.max_value() { @count += 1 }
 }

@@ -257,6 +257,21 @@ test "a hint comes in three steps, and the third is repeated" with scenarios {
   })
 }
 
+test "the list of lakes gives each one's count of hints" with scenarios {
+  moves = "hint\n" + winning_moves(1) + "next\nhint\nhint\n" + winning_moves(2) + winning_moves(3)
+  with_game(() => {
+    expect answer_after(moves + "next\nhint\nnext\nhint\nhint\n", "lakes").starts_with("""
+        1 The Millpond    2 singers, 1 listener, won with 1 hint
+        2 Two Banks       2 singers, 2 listeners, won with 2 hints
+        3 Evening Water   3 singers, 2 listeners, won
+        4 The Island      3 singers, 3 listeners, 1 hint
+      > 5 The Horseshoe   4 singers, 4 listeners, 2 hints
+        6 The Reed Beds   3 singers, 3 listeners
+
+      """)
+  })
+}
+
 test "a win is announced, and marked in the list of lakes" with scenarios {
   with_game(() => {
     expect not answers("moor a c2 0\nmoor b d2 2").contains("falls into step")
