@@ -111,7 +111,10 @@ fn shading(round: Round, singer: Singer) -> List<Text> {
   aim = grouping.choose_aim(round, singer)
   shades = round.lake.squares().filter_map(spot => mending.shade(round, aim, spot))
   if shades.is_empty() {
-    return ["No mooring can mend {name}'s voice. Another boat has to move or change its beat."]
+    return [
+      "No mooring can mend {name}'s voice. Another boat has to move or change its beat.",
+      "Type `hint` for a way forward.",
+    ]
   }
 
   shading_heading(round, aim, shades.size)

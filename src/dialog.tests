@@ -141,8 +141,10 @@ fn check_shading(model: Model, singer: Int, lines: [Text]) {
     check_chart(model, advice, parts[1])
     expect parts[2] == expected_key(model, advice)
   } else {
-    expect lines
-      == ["No mooring can mend {name}'s voice. Another boat has to move or change its beat."]
+    expect lines == [
+      "No mooring can mend {name}'s voice. Another boat has to move or change its beat.",
+      "Type `hint` for a way forward.",
+    ]
   }
 }
 

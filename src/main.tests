@@ -56,12 +56,16 @@ test "mend says whether a voice can stay where it is, and when nothing can help"
       .ends_with("Ben could stay at d2, on another beat.")
 
     // Ada and Ben agree, but leave no room.
-    expect answers("lake 4\nmoor a c2 0\nmoor b f2 0\nmend c")
-      .ends_with("No mooring can mend Cleo's voice. Another boat has to move or change its beat.")
+    expect answers("lake 4\nmoor a c2 0\nmoor b f2 0\nmend c").ends_with("""
+      No mooring can mend Cleo's voice. Another boat has to move or change its beat.
+      Type `hint` for a way forward.
+      """)
 
     // Ben and Cleo disagree, and Ada could join neither.
-    expect answers("lake 4\nmoor a f3 6\nmoor b b3 2\nmoor c h4 4\nmend a")
-      .ends_with("No mooring can mend Ada's voice. Another boat has to move or change its beat.")
+    expect answers("lake 4\nmoor a f3 6\nmoor b b3 2\nmoor c h4 4\nmend a").ends_with("""
+      No mooring can mend Ada's voice. Another boat has to move or change its beat.
+      Type `hint` for a way forward.
+      """)
   })
 }
 
