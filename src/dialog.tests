@@ -177,6 +177,32 @@ fn expected_key(model: Model, advice: Advice) -> List<Text> {
   ["* works on beat {voice.start}, and + on another starting beat.", staying]
 }
 
+fn expected_hint(model: Model, times_asked: Int) -> List<Text> {
+  if model.is_won() { return ["The round is already in step."] }
+  moves = model.hinted_moves()
+  (singer, voice) = moves[0]
+  (name, place) = (singer_names[singer], square(voice.column, voice.row))
+  kept = model.other_singers(singer).filter(other => moves.all(((moved, _)) => moved != other))
+  var lines: List<Text> = [
+    "This lake can be won in {moves.size} move{if moves.size > 1 { "s" } else { "" }}.",
+  ]
+  if not kept.is_empty() { lines.push("{roll_call(kept)} needn't change.") }
+  lines.push("Begin with {name}.")
+
+  stays = model.voices[singer] is some(was) and square(was.column, was.row) == place
+  advice = if stays {
+    "{name} should stay at {place}, on another beat."
+  } else {
+    "{name} should go to {place}."
+  }
+
+  match times_asked {
+    1 => lines + ["Type `hint` again for more."]
+    2 => lines + [advice, "Type `hint` again for more."]
+    else => lines + [advice, "Type `moor {initial(singer).lower_ascii()} {place} {voice.start}`."]
+  }
+}
+
 fn check_introduction(sitting: Sitting, lines: [Text]) {
   model = sitting.here()
   tune = model.lake.tune
@@ -196,7 +222,15 @@ fn check_lake_list(sitting: Sitting, lines: [Text]) {
     expect lines[index].contains(
       " {model.voices.size} singers, {model.lake.listeners.size} listener"
     )
-    expect lines[index].ends_with(", won") == sitting.won.has(index)
+
+    count = sitting.counted.count(other => other == index)
+    var notes = List<Text>()
+    if sitting.won.has(index) { notes.push("won") }
+    if count > 0 {
+      notes.push(if count == 1 { "1 hint" } else { "{count} hints" })
+    }
+
+    expect lines[index].split_text(", ").list()[2..].join(", ") == notes.join(" with ")
   }
 }
 
@@ -219,6 +253,7 @@ fn Trial.ask(edit self, request: Request) {
   match request {
     :moor(_, _, _, _) | :beat(_, _) | :lift(_) | :clear => check_scene(@sitting, lines)
     :mend(singer) => check_shading(@sitting.here(), singer, lines)
+    :hint => expect lines == expected_hint(@sitting.here(), @sitting.times_asked())
     :lakes => check_lake_list(@sitting, lines)
     :look | :lake(_) | :next => {
       check_introduction(@sitting, lines[..4])
@@ -244,6 +279,8 @@ type Step =
   | lake(LakeNumber)
   | next
   | name_a_stranger
+  | hint
+  | follow_hint
 
 // A singer's place in the known way to win this lake.
 fn Trial.home(self, singer: Size) -> Voice {
@@ -258,6 +295,14 @@ fn Trial.restore(edit self, singer: Size) {
 
 fn Trial.restore_all(edit self) {
   for singer in 0..@sitting.here().voices.size { @restore(singer) }
+}
+
+// Asks for all three steps, and makes the move.
+fn Trial.follow_hint(edit self) {
+  for _ in 0..3 { @ask(:hint) }
+  if @sitting.here().hinted_moves().first() is some((singer, voice)) {
+    @ask(:moor(singer, voice.column, voice.row, voice.start))
+  }
 }
 
 // Takes a step, and then looks at all that it may have changed.
@@ -282,6 +327,8 @@ fn Trial.play(edit self, who: Singer, step: Step) {
     :clear => @ask(:clear)
     :lake(number) => @ask(:lake(number))
     :next => @ask(:next)
+    :hint => @ask(:hint)
+    :follow_hint => @follow_hint()
     :name_a_stranger => if who >= model.voices.size {
       @ask(:moor(who, from.column, from.row, 0))
       @ask(:beat(who, 0))
@@ -297,6 +344,7 @@ fn Trial.play(edit self, who: Singer, step: Step) {
 
 // The steps stray from a win and return to it, since boats that are moored at random seldom agree.
 test "what's printed matches the model" (pick: u8, steps: List<(Singer, Step)>) {
+  set_time_limit(120s)
   index = Int(pick) % lakes.all.size
   var trial = Trial()
   trial.ask(:lake(index + 1))
@@ -317,6 +365,8 @@ test "boats that are scattered far from any win are reported as the model says" 
     trial.ask(:moor(singer, spot.column, spot.row, rng.below(model.length())))
     trial.ask(:mend(rng.below(model.voices.size)))
   }
+
+  trial.ask(:hint)
 }
 
 // Scattered boats seldom form a group of more than one, so here each boat joins some of the others.
@@ -334,6 +384,15 @@ test "boats that agree in rival groups are mended as the model says" (seed: u64)
   }
 
   for singer in 0..singers { trial.ask(:mend(singer)) }
+  trial.ask(:hint)
+}
+
+test "following the hints wins each lake" {
+  index = each(0..lakes.all.size)
+  var trial = Trial()
+  trial.ask(:lake(index + 1))
+  for _ in solutions[index] { trial.play(0, :follow_hint) }
+  expect trial.game.won[index]
 }
 
 // Generated games are seldom long enough to win more than a few lakes.

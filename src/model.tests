@@ -152,6 +152,82 @@ pub fn Model.symbol(self, chosen: Advice?, column: Int, row: Int) -> Text {
   }
 }
 
+// Whether that many more voices could be chosen from the places, to agree with these and each
+// other.
+fn Model.has_room(self, voices: [Voice], places: [Voice], more: Int) -> Bool {
+  if more == 0 { return true }
+  open = places.filter(place => voices.all(voice => {
+    (voice.column, voice.row) != (place.column, place.row) and @agree(voice, place)
+  }))
+
+  for at, place in open {
+    if @has_room([place], open[at + 1..], more - 1) { return true }
+  }
+
+  false
+}
+
+fn Model.all_places(self) -> List<Voice> {
+  Model { lake: @lake, voices: [none] }.places(Advice { singer: 0, group: [] })
+}
+
+// Whether some win has these singers just as they are.
+fn Model.can_keep(self, group: [Int]) -> Bool {
+  @all_agree(group)
+    and @has_room(group.map(singer => @voice(singer)), @all_places(), @voices.size - group.size)
+}
+
+// The largest groups that some win keeps. Each other singer has to make one move, as the search
+// through all moves in planning.tests bears out.
+fn Model.keepable(self) -> List<List<Int>> {
+  singers = @moored().map(((singer, _)) => singer)
+  for size in reverse 0..=singers.size {
+    groups = picks(singers, size).filter(group => @can_keep(group))
+    if not groups.is_empty() { return groups }
+  }
+
+  panic("the lake can't be won")
+}
+
+fn Model.after(self, singer: Int, voice: Voice) -> Model {
+  var next = copy self
+  next.voices[singer] = voice
+  next
+}
+
+type Change = beat_only | elsewhere | from_shore
+
+fn Model.change(self, singer: Int, voice: Voice) -> Change {
+  was = @voices[singer] else return :from_shore
+  if (was.column, was.row) == (voice.column, voice.row) { :beat_only } else { :elsewhere }
+}
+
+// Tries the moves in the order that hints prefer, until one lets a win keep one more singer.
+fn Model.hinted_move(self) -> (Int, Voice) {
+  groups = @keepable()
+  for change in Change.all {
+    for singer in 0..@voices.size {
+      for voice in @places(Advice { singer, group: [] }) {
+        is_good = @change(singer, voice) == change and groups.any(group => {
+          not group.has(singer)
+            and @joins(Advice { singer, group }, voice)
+            and @after(singer, voice).can_keep(group + [singer])
+        })
+
+        if is_good { return (singer, voice) }
+      }
+    }
+  }
+
+  panic("no move is good")
+}
+
+pub fn Model.hinted_moves(self) -> List<(Int, Voice)> {
+  if @is_won() { return [] }
+  (singer, voice) = @hinted_move()
+  [(singer, voice)] + @after(singer, voice).hinted_moves()
+}
+
 // Walks from a boat to a listener, as a player would with a finger on the map.
 pub fn Model.steps(self, voice: Voice, listener: Size) -> Int {
   shore = @lake.listeners[listener]
@@ -262,6 +338,7 @@ pub type Request =
   | beat(singer: Size, start: Int)
   | lift(singer: Size)
   | mend(singer: Size)
+  | hint
   | clear
   | look
   | lakes
@@ -277,6 +354,7 @@ pub fn Request.line(self) -> Text {
     :beat(singer, start) => "beat {initial(singer)} {start}"
     :lift(singer) => "lift {initial(singer)}"
     :mend(singer) => "mend {initial(singer)}"
+    :hint => "hint"
     :clear => "clear"
     :look => "look"
     :lakes => "lakes"
@@ -287,7 +365,13 @@ pub fn Request.line(self) -> Text {
 
 pub fn initial(singer: Int) -> Str { "ABCDE"[singer..singer + 1] }
 
-pub data Sitting { models: List<Model>, won: Set<Int> = Set(), current: Int = 0 }
+pub data Sitting {
+  models: List<Model>,
+  won: Set<Int> = Set(),
+  current: Int = 0,
+  asked: List<Int> = [],    // The lake of each hint that was asked for since its boats changed.
+  counted: List<Int> = [],  // The lake of each hint that counts.
+}
 
 pub fn Sitting.new() -> Sitting {
   Sitting {
@@ -299,6 +383,8 @@ pub fn Sitting.new() -> Sitting {
 }
 
 pub fn Sitting.here(self) -> read Model { @models[@current] }
+
+pub fn Sitting.times_asked(self) -> Int { @asked.count(index => index == @current) }
 
 // Every true reason to refuse a request. No rule says which of them the game gives.
 pub fn Sitting.objections(self, request: Request) -> List<Text> {
@@ -356,6 +442,7 @@ fn Model.owner(self, column: Int, row: Int) -> Int? {
 
 // Carries out a request to which there's no objection.
 pub fn Sitting.carry_out(edit self, request: Request) {
+  (index, before) = (@current, copy @here())
   edit voices = @models[@current].voices
   match request {
     :moor(singer, column, row, start) => {
@@ -369,8 +456,13 @@ pub fn Sitting.carry_out(edit self, request: Request) {
     :clear => for edit voice in voices { voice = none }
     :lake(number) => @current = number - 1
     :next => @current += 1
+    :hint => if not before.is_won() {
+      @asked.push(index)
+      if @times_asked() <= 3 and not @won.has(index) { @counted.push(index) }
+    }
     :mend(_) | :look | :lakes => {}
   }
 
+  if @models[index] != before { @asked.retain(other => other != index) }
   if @here().is_won() { @won.add(@current) }
 }
