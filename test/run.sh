@@ -44,3 +44,9 @@ test "$(grep -c "could mend Eli's voice" out)" = 5000
   yes 'mend e' | head -n 5000
 } | "$PROGRAM" > out
 test "$(grep -c 'could put Eli in harmony with Ada, Cleo and Dev' out)" = 5000
+
+# A hint comes within a tenth of a second on every lake. An empty one has the longest way to go.
+for lake in 1 2 3 4 5 6 7 8; do
+  { echo "lake $lake"; yes hint | head -n 100; } | timeout 10 "$PROGRAM" > out
+  test "$(grep -c 'This lake can be won in' out)" = 100
+done

@@ -1,0 +1,266 @@
+// Whole sittings in which the player asks for hints.
+import ./dialog
+import ./game { Game }
+
+// Plays lines that are separated by commas. Returns the answers to `hint`, and the rows of `lakes`
+// that have a win or a count.
+fn hints_given(script: Str) -> Text {
+  var game = Game(), answers = List<Text>()
+  for part in script.split(',') {
+    line = part.trim()
+    :say(lines) = dialog.respond(edit game, line) else panic("no answer")
+    if line.lower_ascii().starts_with("hint") { answers.push(lines.join("\n")) }
+    if line == "lakes" {
+      answers.push(lines.filter(row => row.count(",") > 1).join("\n"))
+    }
+  }
+
+  answers.join("\n\n")
+}
+
+test "on an empty lake nobody is kept, and repeating the third step isn't counted" {
+  script = "lake 7, hint, hint, hint, hint, lakes, look"
+  expect hints_given(script) == """
+    This lake can be won in 4 moves.
+    Begin with Ada.
+    Type `hint` again for more.
+
+    This lake can be won in 4 moves.
+    Begin with Ada.
+    Ada should go to d2.
+    Type `hint` again for more.
+
+    This lake can be won in 4 moves.
+    Begin with Ada.
+    Ada should go to d2.
+    Type `moor a d2 0`.
+
+    This lake can be won in 4 moves.
+    Begin with Ada.
+    Ada should go to d2.
+    Type `moor a d2 0`.
+
+    > 7 Five Lanterns   4 singers, 5 listeners, 3 hints
+    """
+}
+
+test "a hint finds a way forward when two boats agree but leave no room" {
+  script = """
+    lake 4, moor a c2 0, moor b f2 0, mend c, hint, hint, hint, moor a b4 0, hint, moor b e6 0,
+    hint, lakes
+    """
+  expect hints_given(script) == """
+    This lake can be won in 3 moves.
+    Begin with Ada.
+    Type `hint` again for more.
+
+    This lake can be won in 3 moves.
+    Begin with Ada.
+    Ada should go to b4.
+    Type `hint` again for more.
+
+    This lake can be won in 3 moves.
+    Begin with Ada.
+    Ada should go to b4.
+    Type `moor a b4 0`.
+
+    This lake can be won in 2 moves.
+    Ada needn't change.
+    Begin with Ben.
+    Type `hint` again for more.
+
+    This lake can be won in 1 move.
+    Ada and Ben needn't change.
+    Begin with Cleo.
+    Type `hint` again for more.
+
+    > 4 The Island      3 singers, 3 listeners, 5 hints
+    """
+}
+
+test "the hints lead to a win, beginning with a change of beat" {
+  script = """
+    lake 6, moor a e4 3, moor b g3 7, moor c l3 9, hint, hint, hint, moor b g3 9, hint, hint,
+    hint, moor a b3 9, hint, lakes
+    """
+  expect hints_given(script) == """
+    This lake can be won in 2 moves.
+    Cleo needn't change.
+    Begin with Ben.
+    Type `hint` again for more.
+
+    This lake can be won in 2 moves.
+    Cleo needn't change.
+    Begin with Ben.
+    Ben should stay at g3, on another beat.
+    Type `hint` again for more.
+
+    This lake can be won in 2 moves.
+    Cleo needn't change.
+    Begin with Ben.
+    Ben should stay at g3, on another beat.
+    Type `moor b g3 9`.
+
+    This lake can be won in 1 move.
+    Ben and Cleo needn't change.
+    Begin with Ada.
+    Type `hint` again for more.
+
+    This lake can be won in 1 move.
+    Ben and Cleo needn't change.
+    Begin with Ada.
+    Ada should go to b3.
+    Type `hint` again for more.
+
+    This lake can be won in 1 move.
+    Ben and Cleo needn't change.
+    Begin with Ada.
+    Ada should go to b3.
+    Type `moor a b3 9`.
+
+    The round is already in step.
+
+    > 6 The Reed Beds   3 singers, 3 listeners, won with 6 hints
+    """
+}
+
+test "only a change to a lake's own boats starts its hint again" {
+  script = """
+    lake 7, moor c d2 5, moor d k4 1, hint, look, mend a, moor a a1 0, beat c 5, lake 2, hint,
+    lake 7, hint, beat c 6, beat c 5, hint, lakes
+    """
+  expect hints_given(script) == """
+    This lake can be won in 3 moves.
+    Cleo needn't change.
+    Begin with Dev.
+    Type `hint` again for more.
+
+    This lake can be won in 2 moves.
+    Begin with Ada.
+    Type `hint` again for more.
+
+    This lake can be won in 3 moves.
+    Cleo needn't change.
+    Begin with Dev.
+    Dev should go to f2.
+    Type `hint` again for more.
+
+    This lake can be won in 3 moves.
+    Cleo needn't change.
+    Begin with Dev.
+    Type `hint` again for more.
+
+      2 Two Banks       2 singers, 2 listeners, 1 hint
+    > 7 Five Lanterns   4 singers, 5 listeners, 3 hints
+    """
+}
+
+test "clear keeps the count, and hints are free after a win" {
+  script = """
+    hint, moor a c2 0, clear, hint, moor a c2 0, moor b c4 4, hint, lift a, hint, hint, lake 2,
+    moor a d2 0, moor b d3 4, clear, hint, lakes
+    """
+  expect hints_given(script) == """
+    This lake can be won in 2 moves.
+    Begin with Ada.
+    Type `hint` again for more.
+
+    This lake can be won in 2 moves.
+    Begin with Ada.
+    Type `hint` again for more.
+
+    The round is already in step.
+
+    This lake can be won in 1 move.
+    Ben needn't change.
+    Begin with Ada.
+    Type `hint` again for more.
+
+    This lake can be won in 1 move.
+    Ben needn't change.
+    Begin with Ada.
+    Ada should go to c2.
+    Type `hint` again for more.
+
+    This lake can be won in 2 moves.
+    Begin with Ada.
+    Type `hint` again for more.
+
+      1 The Millpond    2 singers, 1 listener, won with 2 hints
+    > 2 Two Banks       2 singers, 2 listeners, won
+    """
+}
+
+test "the hints win the largest lake, and leave two boats alone" {
+  script = """
+    lake 8, moor a n4 5, moor b g9 0, moor c h4 2, moor d m5 4, moor e e2 0, hint, hint, hint,
+    moor a g6 0, hint, hint, hint, moor c j6 9, hint, hint, hint, moor e m8 13, lakes
+    """
+  expect hints_given(script) == """
+    This lake can be won in 3 moves.
+    Ben and Dev needn't change.
+    Begin with Ada.
+    Type `hint` again for more.
+
+    This lake can be won in 3 moves.
+    Ben and Dev needn't change.
+    Begin with Ada.
+    Ada should go to g6.
+    Type `hint` again for more.
+
+    This lake can be won in 3 moves.
+    Ben and Dev needn't change.
+    Begin with Ada.
+    Ada should go to g6.
+    Type `moor a g6 0`.
+
+    This lake can be won in 2 moves.
+    Ada, Ben and Dev needn't change.
+    Begin with Cleo.
+    Type `hint` again for more.
+
+    This lake can be won in 2 moves.
+    Ada, Ben and Dev needn't change.
+    Begin with Cleo.
+    Cleo should go to j6.
+    Type `hint` again for more.
+
+    This lake can be won in 2 moves.
+    Ada, Ben and Dev needn't change.
+    Begin with Cleo.
+    Cleo should go to j6.
+    Type `moor c j6 9`.
+
+    This lake can be won in 1 move.
+    Ada, Ben, Cleo and Dev needn't change.
+    Begin with Eli.
+    Type `hint` again for more.
+
+    This lake can be won in 1 move.
+    Ada, Ben, Cleo and Dev needn't change.
+    Begin with Eli.
+    Eli should go to m8.
+    Type `hint` again for more.
+
+    This lake can be won in 1 move.
+    Ada, Ben, Cleo and Dev needn't change.
+    Begin with Eli.
+    Eli should go to m8.
+    Type `moor e m8 13`.
+
+    > 8 The Great Mere  5 singers, 5 listeners, won with 9 hints
+    """
+}
+
+test "hint with anything after it isn't a hint" {
+  script = "help, hint a, HINT, lakes"
+  expect hints_given(script) == """
+    Type `hint` to get a hint, and again for more of it.
+
+    This lake can be won in 2 moves.
+    Begin with Ada.
+    Type `hint` again for more.
+
+    > 1 The Millpond    2 singers, 1 listener, 1 hint
+    """
+}
