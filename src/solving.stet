@@ -44,13 +44,17 @@ spec fn Draft.leads_to(self, win: [Boat]) -> Bool {
   includes(win, @boats) and every boat in win { @boats.has(boat) or @options.has(boat) }
 }
 
-pub fn all_wins(lake: Lake) -> List<Win> {
-  claim every found in result { is_win(lake, found) }
-  claim every win: Win {
+// Whether these are all wins, and every win is among them with its boats in some order.
+pub spec fn are_all_wins(lake: Lake, wins: [Win]) -> Bool {
+  (every found in wins { is_win(lake, found) }) and every win: Win {
     if is_win(lake, win) {
-      any found in result { includes(found, win) }
+      any found in wins { includes(found, win) }
     }
   }
+}
+
+pub fn all_wins(lake: Lake) -> List<Win> {
+  claim are_all_wins(lake, result)
 
   var drafts: List<Draft> = [Draft { boats: [], options: possible_boats(lake) }]
   prove every win: Win {
