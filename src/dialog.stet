@@ -3,7 +3,7 @@ import ./cast
 import ./chart
 import ./command { Command, Misread, Verb }
 import ./finale
-import ./game { Game, Objection, is_carried_out, keeps_score }
+import ./game { Game, Objection, is_carried_out, keeps_counts, keeps_score }
 import ./grouping
 import ./hearing
 import ./hints { HintStep, last_step }
@@ -43,6 +43,12 @@ pub fn respond(edit game: Game, line: [u8]) -> Reply {
   }
 
   claim keeps_score(old game, game)
+  claim keeps_counts(old game, game)
+
+  // A hint moves no boat and marks no lake as won.
+  claim if command.parse(line) returns some(:hint) {
+    game.rounds == (old game).rounds and game.won == (old game).won
+  }
 
   // Only a line that's read as `quit` ends the sitting, and only one that's read as blank goes
   // unanswered. How lines are read is only tested.

@@ -19,6 +19,7 @@ pub type Game {
     if hearing.wins(@rounds[index]) { @won[index] }
   }
   claim every pub method { keeps_score(old self, self) }
+  claim every pub method { keeps_counts(old self, self) }
 
 // A lake is marked exactly if it was marked before, or its boats now win.
 pub spec fn keeps_score(before: Game, after: Game) -> Bool {
@@ -27,11 +28,20 @@ pub spec fn keeps_score(before: Game, after: Game) -> Bool {
   }
 }
 
+// A lake's count of hints never falls, and never changes once that lake is won.
+pub spec fn keeps_counts(before: Game, after: Game) -> Bool {
+  after.hints.size == before.hints.size and every index in 0..after.hints.size {
+    (was, now) = (before.hints[index].count, after.hints[index].count)
+    if after.won[index] { now == was } else { now >= was }
+  }
+}
+
 pub type Objection = not_singing | ashore(Singer) | no_such_lake | no_next_lake
 
 pub fn Game.new() -> Game {
   claim result.current == 0 and not result.won.has(true)
   claim result.rounds.size == lakes.all.size
+  claim every given in result.hints { given.step == 0 and given.count == 0 }
   claim every index, round in result.rounds {
     round.lake == lakes.all[index] and every entry in round.boats { entry is none }
   }
@@ -64,14 +74,17 @@ spec fn is_moored(round: Round, singer: Singer) -> Bool {
   singer < round.boats.size and round.boats[singer] is not none
 }
 
-// All that an allowed command does to the boats, and to which lake the player is on.
+// All that an allowed command does to the boats, to the hints, and to which lake the player is on.
 pub spec fn is_carried_out(command: Command, before: Game, after: Game) -> Bool {
   here = before.current
   after.current == destination(command, here)
     and after.rounds.size == before.rounds.size
     and boats_obey(command, before.rounds[here], after.rounds[here])
+    and hints_obey(command, before, after)
     and every other in 0..before.rounds.size {
-      other == here or after.rounds[other] == before.rounds[other]
+      other == here
+        or (after.rounds[other] == before.rounds[other]
+          and after.hints[other] == before.hints[other])
     }
 }
 
@@ -103,6 +116,21 @@ spec fn boats_obey(command: Command, before: Round, after: Round) -> Bool {
     :lift(singer) => after.is_unchanged_but_for(singer, before) and not is_moored(after, singer)
     :clear => after.lake == before.lake and every entry in after.boats { entry is none }
     :mend(_) | :hint | :look | :lakes | :lake(_) | :next | :help | :quit => after == before
+  }
+}
+
+spec fn hints_obey(command: Command, before: Game, after: Game) -> Bool {
+  here = before.current
+  was = before.hints[here]
+  now = after.hints.get(here) else return false
+  if command is :hint and not hearing.wins(before.rounds[here]) and was.step < 3 {
+    is_counted = not before.won[here] and was.count < u64.max_value()
+    now.step == was.step + 1
+      and if is_counted { now.count == was.count + 1 } else { now.count == was.count }
+  } else if after.rounds[here].boats != before.rounds[here].boats {
+    now.step == 0 and now.count == was.count
+  } else {
+    now == was
   }
 }
 
