@@ -80,8 +80,9 @@ pub fn plan(round: Round) -> List<Move>? {
   fewest = try distances.min()
   var now = copy round, moves = List<Move>()
   for made in 0..fewest {
-    invariant moves.size == made and replay(round, moves) == now and now.lake == round.lake
+    // Each move brings the nearest goal one move nearer.
     invariant is_least_distance(now, goals, fewest - made)
+    invariant moves.size == made and replay(round, moves) == now and now.lake == round.lake
     invariant every at, move in moves {
       replay(round, moves[..at]) is some(then) and is_best_start(then, move, fewest - at)
     }
@@ -150,7 +151,6 @@ fn best_move(round: Round, goals: [Win], fewest: Int) -> Move {
     one_move_gains_at_most_one(round, best, goal)
   }
 
-  prove every move in good { is_as_good(round, best, move) }
   prove every rival: List<Move> {
     if rival.size == fewest and wins_by(round, rival) { good.has(rival[0]) }
   } by {
@@ -173,10 +173,6 @@ fn moves_toward(round: Round, goal: Win) -> List<Move> {
 
   var moves = List<Move>()
   for singer, entry in round.boats {
-    invariant every move: Move {
-      moves.has(move) == (move.singer < singer and is_toward(round, goal, move))
-    }
-
     if is_in(goal, entry) { continue }
     for at, boat in goal {
       invariant every move: Move {

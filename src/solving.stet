@@ -57,9 +57,6 @@ pub fn all_wins(lake: Lake) -> List<Win> {
   claim are_all_wins(lake, result)
 
   var drafts: List<Draft> = [Draft { boats: [], options: possible_boats(lake) }]
-  prove every win: Win {
-    if is_win(lake, win) { drafts[0].leads_to(win) }
-  }
 
   for size in 0..lake.tune.phrases {
     invariant every draft in drafts { draft.is_valid(lake) and draft.boats.size == size }

@@ -6,11 +6,6 @@ proof fn one_move_gains_at_most_one(round: Round, move: Move, goal: Win) {
     distance(next, goal) >= distance(round, goal) - 1
       and (distance(next, goal) < distance(round, goal)) == is_toward(round, goal, move)
   }
-
-  if after(round, move) is some(next) {
-    prove next.boats == round.boats.with_item_at(move.singer, move.boat)
-    count_with(round.boats, move.singer, move.boat, entry => not is_in(goal, entry))
-  }
 }
 
 proof fn each_move_gains_at_most_one(round: Round, moves: [Move], goal: Win) {
@@ -37,8 +32,10 @@ proof fn every_way_reaches_a_goal(round: Round, moves: [Move], goals: [Win]) {
   }
 
   if replay(round, moves) is some(end) {
-    each_move_gains_at_most_one(round, moves, [])
+    each_move_gains_at_most_one(round, moves, [])  // This only shows that it's the same lake.
     a_win_is_at_a_goal(end, goals)
+
+    // The goal that the moves end at can't have been further away than their number.
     if goals.first_where(goal => distance(end, goal) == 0) is some(reached) {
       each_move_gains_at_most_one(round, moves, reached)
     }
@@ -51,7 +48,6 @@ proof fn a_win_is_at_a_goal(round: Round, goals: [Win]) {
 
   if round.boats[0] is some(first) {
     boats = round.boats.map(entry => entry else first)  // Nobody is ashore.
-    prove is_win(round.lake, boats)
     prove goals.first_where(goal => includes(goal, boats)) is some(found)
       and every entry in round.boats { is_in(found, entry) }
   }
