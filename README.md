@@ -19,6 +19,7 @@ Type one command on each line. Name a singer by their initial or their name.
 | `moor a c2 0` | moors or moves Ada's boat to c2, starting on beat 0. The beat may be left out |
 | `beat a 3` | changes her starting beat |
 | `mend b` | shades the moorings that could mend Ben's voice: `*` on his present beat, `+` on another |
+| `hint` | gives a hint, and more of it each time you ask |
 | `lift a`, `clear` | brings one singer ashore, or all of them |
 | `lakes`, `lake 3`, `next` | lists the lakes, or goes to one |
 | `look`, `help`, `quit` | shows the lake again, shows the rules, or leaves |
@@ -54,7 +55,29 @@ group of them that agrees and that the chosen voice could join. After `lake 3`, 
 On a tie it prefers a group that the voice already agrees with, and then the first in alphabetical
 order. A boat that's left out keeps its mooring and still counts toward winning, so it needs mending
 too. If there's no such group, or the others all agree but leave no room, you're told that no
-mooring can mend the voice.
+mooring can mend the voice, and pointed to `hint`.
+
+## Hints
+
+`hint` works from the boats as they lie, toward whichever win takes the fewest moves. A *move* is one
+`moor` with a beat. After `lake 6`, `moor a e4 3`, `moor b g3 7` and `moor c l3 9`, it says:
+
+    This lake can be won in 2 moves.
+    Cleo needn't change.
+    Begin with Ben.
+    Type `hint` again for more.
+
+Those who needn't change stay as they are if you follow the hints all the way. A second `hint` adds
+"Ben should stay at g3, on another beat", and a third gives the whole move, `moor b g3 9`. The hint
+starts again from its first step whenever that lake's boats change.
+
+If several moves would do, a hint prefers a change of beat, then taking a moored boat elsewhere, then
+mooring a singer who's ashore. Ties go to the first singer in the alphabet, then the topmost mooring,
+the leftmost, and the lowest beat.
+
+Each step that you're shown counts as one hint, and `lakes` gives each lake's count, as in "won with
+2 hints". Repeating the third step is free, and so are all hints on a lake that you've already won.
+`clear` keeps the count.
 
 ## What's proved
 
@@ -68,6 +91,11 @@ mooring can mend the voice.
 - `mend` leaves out nobody while the other voices agree. Otherwise it finds a group whenever there
   is one, leaves out as few voices as it can, and breaks ties as above. Only other moored singers are
   left out, and nothing is ever shaded against two voices that disagree.
+- From any arrangement of a lake that can be won, a hint finds moves that are all accepted and that
+  win. No win takes fewer, and each move is the one that the order above prefers. Those who needn't
+  change are exactly the moored singers whom none of those moves names.
+- `hint` moves no boat and marks no lake as won. A lake's step and count change just as described
+  above, up to a count of 2^64 - 1. The count never falls, and never changes once that lake is won.
 - Boats lie only on open water, one to a mooring, and start on a beat of the tune.
 - A command is accepted exactly when the rules allow it, and then does just what it asks. `moor`,
   `beat` and `lift` change only the named boat on the present lake, and `clear` empties only that
@@ -78,9 +106,10 @@ mooring can mend the voice.
 - No input makes the game panic, and working out the answer to a line always ends.
 - No line over the limit on length is split into words.
 
-The proofs of what a line does begin with the command that it's read as, and end with the boats and
-the marks. Those about hearing and shading end with numbers and choices, before they're put into
-words. The proof that nothing panics assumes that memory doesn't run out.
+The proofs of what a line does begin with the command that it's read as, and end with the boats, the
+marks, and the hints' steps and counts. Those about hearing, shading and a hint's moves end with
+numbers and choices, before they're put into words. The proof that nothing panics assumes that memory
+doesn't run out.
 
 ## What's only tested
 
@@ -90,8 +119,10 @@ words. The proof that nothing panics assumes that memory doesn't run out.
 - Everything that's printed. Generated games, which use every kind of move and change lakes, have
   each answer compared with a separate model (src/model.tests). That covers the map and its shading,
   the count and the names that `mend` gives, the table of delays, the listeners' rows, "in harmony",
-  the complaints, whether a boat can stay where it is, the reasons for refusing a move, the list of
-  lakes and the closing song. The welcome, the help, the hints after a mistyped line and the widths
-  of columns have examples.
+  the complaints, whether a boat can stay where it is, the reasons for refusing a move, what each step
+  of a hint says, the list of lakes and the closing song. The welcome, the help, the answers to a
+  mistyped line and the widths of columns have examples.
+- A hint comes within a tenth of a second. That's timed on each lake with nobody moored, which is
+  when it has the most moves to plan.
 - Every lake can be won, and following the shading finds every win.
 - The answers fit in 80 columns, the game stops once its output is lost, and the exit codes are right.
