@@ -23,6 +23,9 @@ None.
     moves are accepted and win in exactly that many.
 11. `hint` moves no boat and marks no lake as won.
 12. A lake's count of hints never falls, and never changes once that lake is won.
+13. After `undo`, each singer has the mooring and beat that they had before the change that it takes
+    back, or is ashore if they were ashore.
+14. `undo` changes nothing on any other lake, and never takes me to one.
 
 ## Other rules
 - Distance is steps along rows and columns. Land and reeds don't slow a voice or turn it aside.
@@ -58,6 +61,12 @@ None.
   A line that leaves them as they were, such as `clear` on an empty lake, doesn't start it again.
 - Each lake counts one hint for each step that's shown before its first win, and none for repeating
   the third. `clear` keeps the count, and `lakes` gives it unless it's 0.
+- A *change* is a `moor`, `beat`, `lift` or `clear` that leaves the boats different. Each lake
+  remembers its latest 100, through visits to other lakes. `undo` takes back the latest one and
+  forgets it, and is never itself a change. It answers as a move that left the boats like that would,
+  or says "There's nothing to undo on this lake." and changes nothing.
+- `undo` puts back only the boats. A lake stays won (rule 8) and keeps its count of hints (rule 12).
+  Its hint starts again from the first step, since its boats have changed.
 - Any lake can be visited at any time. Each keeps its boats until the game ends. Nothing is saved.
 - After the first three lakes, no win sounds the same on every shore.
 - Commands may be in either case, and blank lines are ignored. A mistake is answered with one line on
