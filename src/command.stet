@@ -11,6 +11,7 @@ pub type Command =
   | mend(Singer)
   | hint
   | clear
+  | undo
   | look
   | lakes
   | lake(Int)
@@ -25,6 +26,7 @@ pub table Verb | usage: Str                  | purpose: Str {
   mend         | "mend SINGER"               | "shade the moorings that could mend a voice"
   hint         | "hint"                      | "get a hint, and again for more of it"
   clear        | "clear"                     | "bring everyone ashore"
+  undo         | "undo"                      | "take back the last change on this lake"
   look         | "look"                      | "show this lake again"
   lakes        | "lakes"                     | "list the lakes"
   lake         | "lake NUMBER"               | "go to any lake"
@@ -57,6 +59,7 @@ fn with_operands(verb: Verb, operands: [Str]) -> Command? {
     (:mend, [who]) => :mend(singer(who))
     (:hint, []) => :hint
     (:clear, []) => :clear
+    (:undo, []) => :undo
     (:look, []) => :look
     (:lakes, []) => :lakes
     (:lake, [number]) => :lake(try number.to_int())

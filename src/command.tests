@@ -52,6 +52,7 @@ fn spellings(command: Command) -> List<List<Text>> {
     :lake(number) => [["lake"], ["{number}"]]
     :hint => [["hint"]]
     :clear => [["clear"]]
+    :undo => [["undo"]]
     :look => [["look"]]
     :lakes => [["lakes"]]
     :next => [["next"]]

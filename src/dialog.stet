@@ -67,7 +67,7 @@ pub fn respond(edit game: Game, line: [u8]) -> Reply {
   }
 
   match command {
-    :moor(_, _, _) | :beat(_, _) | :lift(_) | :clear => :say(scene(game))
+    :moor(_, _, _) | :beat(_, _) | :lift(_) | :clear | :undo => :say(scene(game))
     :mend(singer) => :say(shading(game.round(), singer))
     :hint => :say(hint(game.round(), game.hints[game.current].step))
     :look | :lake(_) | :next => :say(introduction(game))
@@ -229,6 +229,7 @@ fn objection_message(game: Game, objection: Objection) -> Text {
     :ashore(singer) => "{cast.singer_name(singer)} is ashore."
     :no_such_lake => "The lakes are numbered 1 to {game.rounds.size}."
     :no_next_lake => "This is the last lake. Type `lakes` to see the others."
+    :nothing_to_undo => "There's nothing to undo on this lake."
   }
 }
 

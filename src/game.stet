@@ -2,18 +2,24 @@
 import ./command { Command }
 import ./hearing
 import ./hints { Hints }
+import ./history { History }
 import ./lake { Spot }
 import ./lakes
-import ./round { Beat, Boat, Refusal, Round, Singer }
+import ./round { Beat, Boat, Refusal, Round, Singer, is_arrangement }
 
 // `won` marks the lakes that have been won in this sitting, even if their boats have moved since.
 pub type Game {
   pub readonly rounds: List<Round>,
   pub readonly won: List<Bool>,
   pub readonly hints: List<Hints>,
+  pub readonly histories: List<History>,
   pub readonly current: Size,
 }
   claim @current < @rounds.size and @won.size == @rounds.size and @hints.size == @rounds.size
+  claim @histories.size == @rounds.size
+  claim every index in 0..@rounds.size {
+    every boats in @histories[index].earlier { is_arrangement(@rounds[index].lake, boats) }
+  }
   // No win goes unmarked.
   claim every index in 0..@rounds.size {
     if hearing.wins(@rounds[index]) { @won[index] }
@@ -36,7 +42,7 @@ pub spec fn keeps_counts(before: Game, after: Game) -> Bool {
   }
 }
 
-pub type Objection = not_singing | ashore(Singer) | no_such_lake | no_next_lake
+pub type Objection = not_singing | ashore(Singer) | no_such_lake | no_next_lake | nothing_to_undo
 
 pub fn Game.new() -> Game {
   claim result.current == 0 and not result.won.has(true)
@@ -48,7 +54,8 @@ pub fn Game.new() -> Game {
 
   rounds = lakes.all.map(lake => Round(lake))
   hints = List.filled(rounds.size, Hints {})
-  Game { won: List.filled(rounds.size, false), rounds, hints, current: 0 }
+  histories = List.filled(rounds.size, History())
+  Game { won: List.filled(rounds.size, false), rounds, hints, histories, current: 0 }
 }
 
 pub fn Game.round(self) -> read Round { @rounds[@current] }
@@ -64,6 +71,7 @@ pub spec fn Game.allows(self, command: Command) -> Bool {
     :beat(singer, beat) => is_moored(round, singer) and 0 <= beat < beats
     :lift(singer) => is_moored(round, singer)
     :mend(singer) => singer < round.boats.size
+    :undo => not @histories[@current].earlier.is_empty()
     :lake(number) => 1 <= number <= @rounds.size
     :next => @current < @rounds.size - 1
     :hint | :clear | :look | :lakes | :help | :quit => true
@@ -79,7 +87,7 @@ pub spec fn is_carried_out(command: Command, before: Game, after: Game) -> Bool 
   here = before.current
   after.current == destination(command, here)
     and after.rounds.size == before.rounds.size
-    and boats_obey(command, before.rounds[here], after.rounds[here])
+    and boats_obey(command, before.rounds[here], after.rounds[here], before.histories[here])
     and hints_obey(command, before, after)
     and every other in 0..before.rounds.size {
       other == here
@@ -97,7 +105,7 @@ spec fn destination(command: Command, here: Int) -> Int {
 }
 
 // What a command does on the lake where it's given.
-spec fn boats_obey(command: Command, before: Round, after: Round) -> Bool {
+spec fn boats_obey(command: Command, before: Round, after: Round, history: History) -> Bool {
   match command {
     :moor(singer, spot, start) => after.is_unchanged_but_for(singer, before)
       and singer < after.boats.size
@@ -115,6 +123,7 @@ spec fn boats_obey(command: Command, before: Round, after: Round) -> Bool {
       and boat.start == beat
     :lift(singer) => after.is_unchanged_but_for(singer, before) and not is_moored(after, singer)
     :clear => after.lake == before.lake and every entry in after.boats { entry is none }
+    :undo => after.lake == before.lake and history.earlier.last() == after.boats
     :mend(_) | :hint | :look | :lakes | :lake(_) | :next | :help | :quit => after == before
   }
 }
@@ -145,11 +154,11 @@ pub fn Game.apply(edit self, command: Command) {
   match command {
     :moor(singer, spot, start) => {
       moored = @boat_of(singer)
-      @moor(singer, spot, start else moored?.start else 0)
+      moor(edit @rounds[here], singer, spot, start else moored?.start else 0)
     }
     :beat(singer, start) => {
       boat = @boat_of(singer) else fail Objection.ashore(singer)
-      @moor(singer, boat.spot, start)
+      moor(edit @rounds[here], singer, boat.spot, start)
     }
     :lift(singer) => {
       if @boat_of(singer) is none { fail Objection.ashore(singer) }
@@ -158,6 +167,10 @@ pub fn Game.apply(edit self, command: Command) {
     :mend(singer) => { _ = @boat_of(singer) }  // This only checks that they sing here.
     :hint => if not hearing.is_won(@round()) { @hints[here].advance(is_free: @won[here]) }
     :clear => @rounds[@current] = Round(@round().lake)
+    :undo => {
+      boats = @histories[here].take_back() else fail Objection.nothing_to_undo
+      @rounds[here].put_back(boats)
+    }
     :lake(number) => {
       if not 1 <= number <= @rounds.size { fail Objection.no_such_lake }
       @current = number - 1
@@ -169,7 +182,11 @@ pub fn Game.apply(edit self, command: Command) {
     :look | :lakes | :help | :quit => {}
   }
 
-  if @rounds[here].boats != boats_before { @hints[here].step = 0 }
+  if @rounds[here].boats != boats_before {
+    if hearing.is_won(@rounds[here]) { @won[here] = true }
+    @hints[here].step = 0
+    if command is not :undo { @histories[here].remember(boats_before) }
+  }
 }
 
 // Returns none for a singer who's ashore, and fails for one who has no part on this lake.
@@ -178,10 +195,9 @@ fn Game.boat_of(self, singer: Singer) -> Boat? {
   @round().boats[singer]
 }
 
-fn Game.moor(edit self, singer: Singer, spot: Spot, beat: Int) {
-  require singer < @round().boats.size
+fn moor(edit round: Round, singer: Singer, spot: Spot, beat: Int) {
+  require singer < round.boats.size
 
   start = Beat.of(beat) else fail Refusal.no_such_beat
-  @rounds[@current].moor(singer, Boat { spot, start })
-  if hearing.is_won(@rounds[@current]) { @won[@current] = true }
+  round.moor(singer, Boat { spot, start })
 }

@@ -52,6 +52,37 @@ test "hints after a lake's first win are free" {
   expect game.hints[0] == Hints { step: 2, count: 1 }
 }
 
+test "undo takes back one change of any kind" {
+  change = each("moor a d2", "moor a d2 1", "moor c f2 6", "beat b 1", "lift a", "clear")
+  game = after(["lake 3", "moor a e2 0", "moor b c3 10", change, "undo"])
+  expect game.round().boats == [boat("e2", 0), boat("c3", 10), none]
+}
+
+test "a line that leaves the boats as they were isn't a change" {
+  line = each("moor a c2 0", "moor a c2", "beat a 0", "mend b", "hint", "look", "lakes", "lake 1")
+  expect after(["moor a c2 0", line, "undo"]).round().boats == [none, none]
+  expect after(["clear", "undo"]) fails Objection.nothing_to_undo
+}
+
+test "each lake remembers its own latest 100 changes" {
+  changes = List.filled_by(101, number => "moor a d2 {number % 6}")
+  undos = List<Text>.filled(100, "undo")
+  lines = changes + ["next"] + changes + undos + ["lake 1"] + undos
+  game = after(lines.map(line => line[..]))
+  expect game.rounds[..2].all(round => round.boats == [boat("d2", 0), none])
+  expect after((lines + ["undo"]).map(line => line[..])) fails Objection.nothing_to_undo
+}
+
+test "a lake stays won when its winning move is taken back, and its hints stay free" {
+  game = after(["hint", "moor a c2 0", "moor b d2 3", "undo", "hint"])
+  expect game.round().boats == [boat("c2", 0), none]
+  expect game.won[0] and game.hints[0] == Hints { step: 1, count: 1 }
+}
+
+test "undo starts a hint again, and keeps its count" {
+  expect after(["hint", "hint", "moor a c2 0", "hint", "undo"]).hints[0] == Hints { count: 3 }
+}
+
 test "commands that don't suit this lake are refused" {
   expect after([each("moor c c2", "beat c 0", "lift c", "mend c")]) fails Objection.not_singing
   expect after([each("beat b 0", "lift b")]) fails Objection.ashore(1)

@@ -367,7 +367,7 @@ test "the welcome and the help give the rules, and the help lists every command"
       expect text.contains(". open water   , reeds   # land")
     }
 
-    for verb in "moor beat lift mend hint clear look lakes lake next help quit".words() {
+    for verb in "moor beat lift mend hint clear undo look lakes lake next help quit".words() {
       expect help.contains("\n  {verb} ")
     }
   })
@@ -380,6 +380,8 @@ test "each mistake gets one line that explains it" with scenarios {
     expect answers("lift z") == "Name a singer by their initial or their name, such as a or Ada."
     expect answers("lift") == "Type `lift SINGER` to bring a singer ashore."
     expect answers("hint a") == "Type `hint` to get a hint, and again for more of it."
+    expect answers("undo 2") == "Type `undo` to take back the last change on this lake."
+    expect answers("undo") == "There's nothing to undo on this lake."
     expect answers("lift c") == "Only A to B sing on this lake."
     expect answers("beat b 1") == "Ben is ashore."
     expect answers("lake 9") == "The lakes are numbered 1 to 8."

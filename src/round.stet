@@ -14,19 +14,24 @@ pub type Refusal = off_the_map | on_land | in_reeds | taken_by(Singer) | no_such
 
 // `boats` has an entry for each singer, which is none while they're ashore.
 pub type Round { pub readonly lake: Lake, pub readonly boats: List<Boat?> }
-  claim @boats.size == @lake.tune.phrases
-  claim every entry in @boats {
-    if entry is some(boat) {
-      @lake.ground_at(boat.spot) == :water and boat.start < @lake.tune.beats()
-    }
-  }
-  claim every i in 0..@boats.size {
-    every j in 0..@boats.size {
-      if i != j and @boats[i] is some(first) and @boats[j] is some(second) {
-        first.spot != second.spot
+  claim is_arrangement(@lake, @boats)
+
+// Boats lie only on open water, one to a mooring, and start on a beat of the tune.
+pub spec fn is_arrangement(lake: Lake, boats: [Boat?]) -> Bool {
+  boats.size == lake.tune.phrases
+    and (every entry in boats {
+      if entry is some(boat) {
+        lake.ground_at(boat.spot) == :water and boat.start < lake.tune.beats()
+      }
+    })
+    and every i in 0..boats.size {
+      every j in 0..boats.size {
+        if i != j and boats[i] is some(first) and boats[j] is some(second) {
+          first.spot != second.spot
+        }
       }
     }
-  }
+}
 
 pub fn Round.new(take lake: Lake) -> Round {
   claim every entry in result.boats { entry is none }
@@ -94,6 +99,13 @@ pub fn Round.lift(edit self, singer: Singer) {
   claim @is_unchanged_but_for(singer, old self)
 
   @boats[singer] = none
+}
+
+// Puts all the boats back as they once lay.
+pub fn Round.put_back(edit self, take boats: List<Boat?>) {
+  proved require is_arrangement(@lake, boats)
+
+  @boats = boats
 }
 
 pub spec fn Round.is_unchanged_but_for(self, singer: Int, before: Round) -> Bool {
