@@ -251,7 +251,7 @@ fn Trial.ask(edit self, request: Request) {
 
   @sitting.carry_out(request)
   match request {
-    :moor(_, _, _, _) | :beat(_, _) | :lift(_) | :clear => check_scene(@sitting, lines)
+    :moor(_, _, _, _) | :beat(_, _) | :lift(_) | :clear | :undo => check_scene(@sitting, lines)
     :mend(singer) => check_shading(@sitting.here(), singer, lines)
     :hint => expect lines == expected_hint(@sitting.here(), @sitting.times_asked())
     :lakes => check_lake_list(@sitting, lines)
@@ -276,6 +276,7 @@ type Step =
   | restore
   | restore_all
   | clear
+  | undo
   | lake(LakeNumber)
   | next
   | name_a_stranger
@@ -325,6 +326,7 @@ fn Trial.play(edit self, who: Singer, step: Step) {
     :restore => @restore(singer)
     :restore_all => @restore_all()
     :clear => @ask(:clear)
+    :undo => @ask(:undo)
     :lake(number) => @ask(:lake(number))
     :next => @ask(:next)
     :hint => @ask(:hint)
@@ -351,8 +353,37 @@ test "what's printed matches the model" (pick: u8, steps: List<(Singer, Step)>) 
   for singer in 0..solutions[index].size { trial.play(singer, :restore) }
   for (who, step) in steps { trial.play(who, step) }
 
-  // Every lake is as it was left.
-  for number in 1..=lakes.all.size { trial.ask(:lake(number)) }
+  trial.unwind()
+}
+
+// Checks that each lake is as it was left, and then undoes once more than it remembers.
+fn Trial.unwind(edit self) {
+  for index in 0..lakes.all.size {
+    @ask(:lake(index + 1))
+    for _ in 0..=@sitting.diary.count(note => note.lake == index) { @ask(:undo) }
+  }
+
+  @ask(:lakes)
+}
+
+// Generated games are too short to fill a lake's memory.
+test "a long sitting on two lakes is taken back as the model says" {
+  var rng = random.new(each(u64(1), 2, 3)), trial = Trial()
+  for _ in 0..1000 {
+    singer = rng.below(2)
+    (home, start) = (trial.home(singer), rng.below(7))
+    trial.ask(match rng.below(12) {
+      0 => :lake(1 + rng.below(2))
+      1 | 2 => :undo
+      3 => :clear
+      4 => :lift(singer)
+      5 | 6 => :beat(singer, start)
+      else => :moor(singer, home.column, home.row, start)
+    })
+  }
+
+  expect trial.sitting.diary.size > 190
+  trial.unwind()
 }
 
 test "boats that are scattered far from any win are reported as the model says" (seed: u64) {

@@ -340,6 +340,7 @@ pub type Request =
   | mend(singer: Size)
   | hint
   | clear
+  | undo
   | look
   | lakes
   | lake(number: Int)
@@ -356,6 +357,7 @@ pub fn Request.line(self) -> Text {
     :mend(singer) => "mend {initial(singer)}"
     :hint => "hint"
     :clear => "clear"
+    :undo => "undo"
     :look => "look"
     :lakes => "lakes"
     :lake(number) => "lake {number}"
@@ -365,12 +367,16 @@ pub fn Request.line(self) -> Text {
 
 pub fn initial(singer: Int) -> Str { "ABCDE"[singer..singer + 1] }
 
+// What a change did to one lake: the singers that it touched, and where each of them was.
+pub data Note { lake: Int, touched: List<(Int, Voice?)> }
+
 pub data Sitting {
   models: List<Model>,
   won: Set<Int> = Set(),
   current: Int = 0,
   asked: List<Int> = [],    // The lake of each hint that was asked for since its boats changed.
   counted: List<Int> = [],  // The lake of each hint that counts.
+  diary: List<Note> = [],   // The changes that are remembered, on all the lakes together.
 }
 
 pub fn Sitting.new() -> Sitting {
@@ -408,6 +414,7 @@ pub fn Sitting.objections(self, request: Request) -> List<Text> {
     :next if @models.get(@current + 1) is none => [
       "This is the last lake. Type `lakes` to see the others.",
     ]
+    :undo if @diary.all(note => note.lake != @current) => ["There's nothing to undo on this lake."]
     else => []
   }
 }
@@ -454,6 +461,10 @@ pub fn Sitting.carry_out(edit self, request: Request) {
     :beat(singer, start) => if edit voices[singer] is some(voice) { voice.start = start }
     :lift(singer) => voices[singer] = none
     :clear => for edit voice in voices { voice = none }
+    :undo => {
+      latest = @diary.find_last_where(note => note.lake == index) else panic("nothing to undo")
+      for (singer, was) in @diary.remove(latest).touched { voices[singer] = was }
+    }
     :lake(number) => @current = number - 1
     :next => @current += 1
     :hint => if not before.is_won() {
@@ -463,6 +474,19 @@ pub fn Sitting.carry_out(edit self, request: Request) {
     :mend(_) | :look | :lakes => {}
   }
 
+  if request is :moor(_, _, _, _) | :beat(_, _) | :lift(_) | :clear { @note_change(before) }
   if @models[index] != before { @asked.retain(other => other != index) }
   if @here().is_won() { @won.add(@current) }
+}
+
+fn Sitting.note_change(edit self, before: Model) {
+  lake = @current
+  touched = List
+    .filled_by(before.voices.size, singer => (singer, before.voices[singer]))
+    .filter(((singer, was)) => @here().voices[singer] != was)
+  if touched.is_empty() { return }
+  @diary.push(Note { lake, touched })
+  if @diary.count(note => note.lake == lake) > 100 {
+    @diary.remove(@diary.find_where(note => note.lake == lake) else panic("no oldest change"))
+  }
 }
