@@ -50,3 +50,11 @@ for lake in 1 2 3 4 5 6 7 8; do
   { echo "lake $lake"; yes hint | head -n 100; } | timeout 10 "$PROGRAM" > out
   test "$(grep -c 'This lake can be won in' out)" = 100
 done
+
+# After 20,000 changes on the largest lake, just the last 100 can be taken back.
+{
+  printf 'lake 8\nmoor a h4 0\nmoor b k4 6\nmoor c n4 12\nmoor d m7 13\nmoor e g8 9\n'
+  yes "$(printf 'lift e\nmoor e g8 9')" | head -n 20000
+  yes undo | head -n 150
+} | "$PROGRAM" | tail -n 5000 > out
+test "$(grep -c "There's nothing to undo" out)" = 50
