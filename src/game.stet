@@ -48,6 +48,7 @@ pub fn Game.new() -> Game {
   claim result.current == 0 and not result.won.has(true)
   claim result.rounds.size == lakes.all.size
   claim every given in result.hints { given.step == 0 and given.count == 0 }
+  claim every history in result.histories { history.earlier.is_empty() }
   claim every index, round in result.rounds {
     round.lake == lakes.all[index] and every entry in round.boats { entry is none }
   }
@@ -82,17 +83,20 @@ spec fn is_moored(round: Round, singer: Singer) -> Bool {
   singer < round.boats.size and round.boats[singer] is not none
 }
 
-// All that an allowed command does to the boats, to the hints, and to which lake the player is on.
+// All that an allowed command does to the boats, the hints, the changes that are remembered, and
+// which lake the player is on.
 pub spec fn is_carried_out(command: Command, before: Game, after: Game) -> Bool {
   here = before.current
   after.current == destination(command, here)
     and after.rounds.size == before.rounds.size
     and boats_obey(command, before.rounds[here], after.rounds[here], before.histories[here])
     and hints_obey(command, before, after)
+    and history_obeys(command, before, after)
     and every other in 0..before.rounds.size {
       other == here
         or (after.rounds[other] == before.rounds[other]
-          and after.hints[other] == before.hints[other])
+          and after.hints[other] == before.hints[other]
+          and after.histories[other] == before.histories[other])
     }
 }
 
@@ -141,6 +145,25 @@ spec fn hints_obey(command: Command, before: Game, after: Game) -> Bool {
   } else {
     now == was
   }
+}
+
+spec fn history_obeys(command: Command, before: Game, after: Game) -> Bool {
+  here = before.current
+  was = before.histories[here].earlier
+  now = after.histories.get(here)?.earlier else return false
+  boats = before.rounds[here].boats
+  if command is :undo {
+    was.size > 0 and now == was[..was.size - 1]
+  } else if is_change(command, before, after) {
+    now == was.last_items(99) + [boats]
+  } else {
+    now == was
+  }
+}
+
+spec fn is_change(command: Command, before: Game, after: Game) -> Bool {
+  (command is :moor(_, _, _) | :beat(_, _) | :lift(_) | :clear)
+    and after.rounds[before.current].boats != before.rounds[before.current].boats
 }
 
 // Fails with an Objection or a Refusal. The commands that only show something do nothing here.
@@ -200,4 +223,15 @@ fn moor(edit round: Round, singer: Singer, spot: Spot, beat: Int) {
 
   start = Beat.of(beat) else fail Refusal.no_such_beat
   round.moor(singer, Boat { spot, start })
+}
+
+// Trying a move costs nothing: whatever moves a boat, `undo` is accepted and puts every lake back.
+pub fn is_safe_to_try(game: Game, command: Command) -> Bool {
+  claim result
+
+  var tried = copy game
+  tried.apply(command) catch _ { return tried == game }
+  if command is :undo or tried.rounds == game.rounds { return true }
+  tried.apply(:undo) catch _ { return false }
+  tried.rounds == game.rounds and tried.current == game.current
 }

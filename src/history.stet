@@ -5,6 +5,7 @@ pub const max_changes = 100
 
 // `earlier` has the boats as they lay before each change, with the oldest first.
 pub type History { pub readonly earlier: List<List<Boat?>> }
+  claim @earlier.size <= max_changes
 
 pub fn History.new() -> History { History { earlier: [] } }
 
