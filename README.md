@@ -21,6 +21,7 @@ Type one command on each line. Name a singer by their initial or their name.
 | `mend b` | shades the moorings that could mend Ben's voice: `*` on his present beat, `+` on another |
 | `hint` | gives a hint, and more of it each time you ask |
 | `lift a`, `clear` | brings one singer ashore, or all of them |
+| `undo` | takes back the last change on this lake |
 | `lakes`, `lake 3`, `next` | lists the lakes, or goes to one |
 | `look`, `help`, `quit` | shows the lake again, shows the rules, or leaves |
 
@@ -56,6 +57,17 @@ On a tie it prefers a group that the voice already agrees with, and then the fir
 order. A boat that's left out keeps its mooring and still counts toward winning, so it needs mending
 too. If there's no such group, or the others all agree but leave no room, you're told that no
 mooring can mend the voice, and pointed to `hint`.
+
+## Taking a move back
+
+`undo` puts this lake's boats back as they were before its last change, and shows them. Type it again
+to take back the change before that. A *change* is a `moor`, `beat`, `lift` or `clear` that leaves the
+boats different, so one `undo` brings back all that a `clear` lifted, and a refused line doesn't count.
+An `undo` can't itself be taken back.
+
+Each lake remembers its own latest 100 changes, even while you visit others, and `undo` never takes
+you to another lake. A lake that you've won stays won, and its count of hints stays too. Its hint
+starts again from the first step, as it does after any move.
 
 ## Hints
 
@@ -100,6 +112,12 @@ Each step that you're shown counts as one hint, and `lakes` gives each lake's co
 - A command is accepted exactly when the rules allow it, and then does just what it asks. `moor`,
   `beat` and `lift` change only the named boat on the present lake, and `clear` empties only that
   lake. `mend`, `look` and going to another lake move no boat.
+- `undo` is accepted exactly when this lake remembers a change. It gives each singer the mooring and
+  beat that they had before the latest one, or brings them ashore if they were ashore, and forgets
+  that change. It changes nothing on any other lake, and stays on this one.
+- A lake starts with nothing to undo. It remembers every change and no other line, and forgets the
+  oldest only to keep within 100. Straight after any change, `undo` is accepted, and leaves every
+  lake's boats as they were before it.
 - A refused command, a line that isn't a command and a blank line change nothing. No command but
   `quit` is taken as leaving the game.
 - No lake starts as won. One is marked exactly when its boats first win, and stays marked.
@@ -107,9 +125,9 @@ Each step that you're shown counts as one hint, and `lakes` gives each lake's co
 - No line over the limit on length is split into words.
 
 The proofs of what a line does begin with the command that it's read as, and end with the boats, the
-marks, and the hints' steps and counts. Those about hearing, shading and a hint's moves end with
-numbers and choices, before they're put into words. The proof that nothing panics assumes that memory
-doesn't run out.
+marks, the remembered changes, and the hints' steps and counts. Those about hearing, shading and a
+hint's moves end with numbers and choices, before they're put into words. The proof that nothing
+panics assumes that memory doesn't run out.
 
 ## What's only tested
 
@@ -120,8 +138,8 @@ doesn't run out.
   each answer compared with a separate model (src/model.tests). That covers the map and its shading,
   the count and the names that `mend` gives, the table of delays, the listeners' rows, "in harmony",
   the complaints, whether a boat can stay where it is, the reasons for refusing a move, what each step
-  of a hint says, the list of lakes and the closing song. The welcome, the help, the answers to a
-  mistyped line and the widths of columns have examples.
+  of a hint says, the answers to `undo`, the list of lakes and the closing song. The welcome, the
+  help, the answers to a mistyped line and the widths of columns have examples.
 - A hint comes within a tenth of a second. That's timed on each lake with nobody moored, which is
   when it has the most moves to plan.
 - Every lake can be won, and following the shading finds every win.
