@@ -93,47 +93,62 @@ Each step that you're shown counts as one hint, and `lakes` gives each lake's co
 
 ## What's proved
 
+The proofs cover what the game works out, and what a command does once it has been read. Reading your
+line, asking for the right shading or hint, and printing the answer are only tested.
+
+Winning
 - An arrangement is judged a win exactly when every boat is moored and every listener hears the
   voices a whole number of phrases apart, with no two on the same phrase.
 - The beat on which a listener hears a voice is its start plus its distance, counted around the
   tune. A full song's delay changes nothing.
-- A mooring is chosen for shading exactly when it's free and some starting beat there puts the voice
-  in harmony with all the other moored voices that aren't left out, for every listener. No move that
-  would win is left unshaded. Whether the present beat will do is judged exactly too.
-- `mend` leaves out nobody while the other voices agree. Otherwise it finds a group whenever there
-  is one, leaves out as few voices as it can, and breaks ties as above. Only other moored singers are
-  left out, and nothing is ever shaded against two voices that disagree.
-- From any arrangement of a lake that can be won, a hint finds moves that are all accepted and that
-  win. No win takes fewer, and each move is the one that the order above prefers. Those who needn't
-  change are exactly the moored singers whom none of those moves names.
-- `hint` moves no boat and marks no lake as won. A lake's step and count change just as described
-  above, up to a count of 2^64 - 1. The count never falls, and never changes once that lake is won.
+- No lake starts as won. One is marked exactly when its boats first win, and stays marked.
+
+Moves
 - Boats lie only on open water, one to a mooring, and start on a beat of the tune.
-- A command is accepted exactly when the rules allow it, and then does just what it asks. `moor`,
-  `beat` and `lift` change only the named boat on the present lake, and `clear` empties only that
-  lake. `mend`, `look` and going to another lake move no boat.
-- `undo` is accepted exactly when this lake remembers a change. It gives each singer the mooring and
-  beat that they had before the latest one, or brings them ashore if they were ashore, and forgets
-  that change. It changes nothing on any other lake, and stays on this one.
-- A lake starts with nothing to undo. It remembers every change and no other line, and forgets the
-  oldest only to keep within 100. Straight after any change, `undo` is accepted, and leaves every
-  lake's boats as they were before it.
+- A command is accepted exactly when the rules allow it. `moor`, `beat` and `lift` do just what you
+  ask to the named boat on this lake, and move no other. `clear` empties only this lake. `mend`,
+  `look` and going to another lake move no boat.
 - A refused command, a line that isn't a command and a blank line change nothing. No command but
   `quit` is taken as leaving the game.
-- No lake starts as won. One is marked exactly when its boats first win, and stays marked.
-- No input makes the game panic, and working out the answer to a line always ends.
-- No line over the limit on length is split into words.
 
-The proofs of what a line does begin with the command that it's read as, and end with the boats, the
-marks, the remembered changes, and the hints' steps and counts. Those about hearing, shading and a
-hint's moves end with numbers and choices, before they're put into words. The proof that nothing
-panics assumes that memory doesn't run out.
+Taking a move back
+- `undo` is accepted exactly when this lake remembers a change. It gives each singer the mooring and
+  beat that they had before the latest one, or brings them ashore if they were ashore, and forgets
+  that change. It changes nothing on any other lake, and keeps you on this one.
+- A lake starts with nothing to undo. It remembers every change and nothing else, and forgets the
+  oldest only to keep within 100. So any change can be taken back straight after it's made.
+
+Shading
+- A mooring is chosen for shading exactly when no other boat is on it and, on some starting beat, the
+  voice would agree there with every other moored voice that isn't left out. It's a `*` exactly when
+  the singer's present beat will do.
+- A move that would win is never left unshaded. But a shaded mooring needn't lead to a win: it may
+  leave no room for the singers who are ashore or left out.
+- `mend` leaves out nobody while the other voices agree. Otherwise it finds a group whenever there
+  is one, leaves out as few voices as it can, and breaks ties as "Playing" says. Only other moored
+  singers are left out, and nothing is ever shaded against two voices that disagree.
+
+Hints
+- If a lake can be won, then however its boats lie, a hint finds moves that are all accepted and that
+  win. No win takes fewer, and each move is chosen in the order that "Hints" gives. Those who
+  "needn't change" are exactly the moored singers whom these moves leave alone.
+- `hint` moves no boat and marks no lake as won.
+- A hint goes on to its next step, starts again and is counted just as "Hints" says. A lake's count
+  never falls, and never changes once that lake is won. It stops at 2^64 - 1.
+
+Crashes
+- Nothing that you type crashes the game, as long as memory doesn't run out, and working out an answer
+  never goes on forever.
+- A line that's too long is never read as a command.
 
 ## What's only tested
 
 - Reading a line as a command, reading the lakes' charts, and the loop that passes each line to the
   game and prints its answer. A slip of one key is never read as something that it doesn't spell.
-- The limit is 4,096 bytes. A longer line is refused before it ends, and play goes on after it.
+- A line may have 4,096 bytes, with its ending. A longer one is refused without waiting for its end,
+  and play goes on after it.
+- `mend` and `hint` answer for this lake, and for the singer that you named or the step that you've
+  reached.
 - Everything that's printed. Generated games, which use every kind of move and change lakes, have
   each answer compared with a separate model (src/model.tests). That covers the map and its shading,
   the count and the names that `mend` gives, the table of delays, the listeners' rows, "in harmony",
