@@ -244,6 +244,25 @@ test "a voice that mend leaves out still counts toward winning" with scenarios {
   })
 }
 
+test "mend names whom a singer can't fit with, where a hint keeps others" with scenarios {
+  moves = "lake 3, moor a c3 6, moor b h5 9, moor c g5 9, hint, hint"
+  with_game(() => {
+    expect last_answer(moves).lines().has("Ada should stay at c3, on another beat.")
+    expect last_answer("{moves}, mend a").lines().has("At c3, Ada can't fit with Ben.")
+  })
+}
+
+test "mend names the voices that it judges against, even if none is left out" with scenarios {
+  moves = "lake 2, moor a d2 0, moor b e3 4, hint, mend b"
+  with_game(() => {
+    expect last_answer(moves).ends_with("\nAt e3, Ben can't fit with Ada.")
+    expect last_answer("{moves}, moor b d3 0, mend b")
+      .ends_with("\nAt d3, on another beat, Ben could fit with Ada.")
+    expect last_answer("{moves}, moor b d3 0, mend b, beat b 4, mend b")
+      .ends_with("\nAt d3, Ben already fits with Ada.")
+  })
+}
+
 test "a hint comes in three steps, and the third is repeated" with scenarios {
   moves = "lake 5\nmoor a h5 7\nmoor b c5 3\nmoor c i6 11\nmoor d i7 6\n"
   opening = "This lake can be won in 2 moves.\nBen and Cleo needn't change.\nBegin with Dev.\n"
