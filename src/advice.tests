@@ -1,0 +1,82 @@
+// Takes the game's advice at its word, as a player would. The model is only asked which voices
+// agree, and not what should be printed, so these tests don't share a mistake in that rule.
+import random
+import ./dialog
+import ./game { Game }
+import ./lakes
+import ./model { Advice, Model, Request, Sitting, Voice, singer_names, square }
+
+// A game, and the same boats in the model.
+type Player { game: Game, sitting: Sitting }
+
+fn Player.ask(edit self, request: Request) -> List<Text> {
+  if @sitting.objections(request).is_empty() { @sitting.carry_out(request) }
+  :say(lines) = dialog.respond(edit @game, request.line()) else panic("no answer")
+  lines
+}
+
+// On any lake, each singer stays ashore or joins some of the others, since boats that are moored at
+// random seldom agree.
+fn Player.midway(seed: u64) -> Player {
+  var rng = random.new(seed), player = Player { game: Game(), sitting: Sitting() }
+  _ = player.ask(:lake(1 + rng.below(lakes.all.size)))
+  for singer in 0..player.sitting.here().voices.size {
+    if rng.below(6) == 0 { continue }
+    model = player.sitting.here()
+    group = model.other_singers(singer).filter(_ => rng.below(3) > 0)
+    var places = model.places(Advice { singer, group })
+    if places.is_empty() { places = model.places(Advice { singer, group: [] }) }
+    place = places[rng.below(places.size)]
+    _ = player.ask(:moor(singer, place.column, place.row, place.start))
+  }
+
+  player
+}
+
+// The boats once the player has typed each move that `hint` gives.
+fn Player.hinted_win(self) -> Model {
+  var game = copy @game
+  for _ in @sitting.here().voices {
+    for _ in 0..3 {
+      :say(lines) = dialog.respond(edit game, "hint") else panic("no answer")
+      if lines[lines.size - 1].strip_prefix("Type `moor") is some(rest) {
+        _ = dialog.respond(edit game, "moor" + rest.trim_suffix("`."))
+      }
+    }
+  }
+
+  voices = game.round().boats.map(entry => entry.map(boat => Voice {
+    column: boat.spot.column,
+    row: boat.spot.row,
+    start: boat.start,
+  }))
+
+  Model { lake: game.round().lake, voices }
+}
+
+test "what mend says of a boat's own mooring is true of just the voices that it names" (seed: u64) {
+  var player = Player.midway(seed)
+  (model, win) = (copy player.sitting.here(), player.hinted_win())
+  expect win.is_won()
+  for singer, entry in model.voices {
+    voice = entry else continue
+    lines = player.ask(:mend(singer))
+    key = lines.find_where(line => line.starts_with("* works")) else continue
+    sentence = lines[key + 1]
+    named = model.other_singers(singer).filter(other => sentence.contains(singer_names[other]))
+
+    // If the hints leave the boat there, it can only be ruled out by a voice that they change.
+    stays = win.voices[singer] is some(end) and (end.column, end.row) == (voice.column, voice.row)
+    if stays and sentence.contains("can't") {
+      expect named.any(other => win.voices[other] != model.voices[other])
+    }
+
+    verdict = match model.shade(Advice { singer, group: named }, voice.column, voice.row) {
+      none => "can't"
+      some('*') => "already fits"
+      some(_) => "on another beat"
+    }
+
+    expect sentence.contains(square(voice.column, voice.row)) and sentence.contains(verdict)
+  }
+}
