@@ -47,6 +47,9 @@ None.
   (AB, AC, BC). If there's no group, it says "No mooring can mend …", which always points to `hint`.
 - That answer names the moored singers who are left out, and then the group, each alphabetically. Its
   count, map and key are judged against the group. A boat that's left out still takes up its mooring.
+- If the chosen singer is moored, the key is followed by a sentence on whether they fit where they
+  are. It names the voices that the shading is judged against, whether or not any are left out. If
+  nobody else is moored, it's just "Ada already fits at h3."
 - The shading doesn't promise that there's room for the boats that are still ashore.
 - The shading is shown once, when it's asked for. It never names a new beat, which is the player's
   to work out. A boat's own mooring counts among those that could mend it.

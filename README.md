@@ -45,6 +45,14 @@ No starting beat can please them both, but `mend b` shows where Ben could go, an
      5  # # # # . + # # #
      6  # # # # # # # # #
 
+    * works on beat 4, and + on another starting beat.
+    At e3, Ben can't fit with Ada.
+
+Ben's letter hides his own mooring, so the last line says how he fits there, and names the voices that
+the shading is judged against. It may also be "At d3, on another beat, Ben could fit with Ada" or "At
+d3, Ben already fits with Ada". A hint may keep other voices, and so leave a boat where it can't fit
+with these.
+
 Two voices *agree* if every listener hears them a whole number of phrases apart, and not on the same
 phrase. If the other moored voices disagree among themselves, `mend` shades against the largest
 group of them that agrees and that the chosen voice could join. After `lake 3`, `moor a d2 0` and

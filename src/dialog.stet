@@ -10,7 +10,7 @@ import ./hints { HintStep, last_step }
 import ./mending { Aim }
 import ./planning { Move }
 import ./report
-import ./round { Refusal, Round, Singer }
+import ./round { Boat, Refusal, Round, Singer }
 
 pub type Reply = say(List<Text>) | ignore | leave
 
@@ -149,19 +149,26 @@ fn names(singers: [Singer]) -> Text {
   report.in_words(singers.map(singer => copy cast.singer_name(singer)))
 }
 
-// The singer's letter hides the shade of their own mooring, so that's put into words.
 fn shading_key(round: Round, aim: Aim) -> List<Text> {
   require aim.singer < round.boats.size
 
-  name = cast.singer_name(aim.singer)
   boat = round.boats[aim.singer] else return ["+ works, if you find the right starting beat."]
-  own = match mending.shade(round, aim, boat.spot) {
-    some(:same_beat) => "{name} already fits at {boat.spot.name()}."
-    some(:new_beat) => "{name} could stay at {boat.spot.name()}, on another beat."
-    none => "{name} can't stay at {boat.spot.name()}."
-  }
+  ["* works on beat {boat.start}, and + on another starting beat.", own_mooring(round, aim, boat)]
+}
 
-  ["* works on beat {boat.start}, and + on another starting beat.", own]
+// The singer's letter hides the shade of their own mooring, so that's put into words. They name the
+// group, since a hint may keep other voices.
+fn own_mooring(round: Round, aim: Aim, boat: Boat) -> Text {
+  require aim.singer < round.boats.size
+
+  (name, place) = (cast.singer_name(aim.singer), boat.spot.name())
+  group = grouping.group(round, aim)
+  if group.is_empty() { return "{name} already fits at {place}." }
+  match mending.shade(round, aim, boat.spot) {
+    some(:same_beat) => "At {place}, {name} already fits with {names(group)}."
+    some(:new_beat) => "At {place}, on another beat, {name} could fit with {names(group)}."
+    none => "At {place}, {name} can't fit with {names(group)}."
+  }
 }
 
 fn hint(round: Round, step: HintStep) -> List<Text> {

@@ -169,9 +169,10 @@ fn expected_key(model: Model, advice: Advice) -> List<Text> {
   voice = model.voices[singer] else return ["+ works, if you find the right starting beat."]
   (name, place) = (singer_names[singer], square(voice.column, voice.row))
   staying = match model.shade(advice, voice.column, voice.row) {
-    none => "{name} can't stay at {place}."
-    some('*') => "{name} already fits at {place}."
-    some(_) => "{name} could stay at {place}, on another beat."
+    some('*') if model.other_singers(singer).is_empty() => "{name} already fits at {place}."
+    none => "At {place}, {name} can't fit with {roll_call(advice.group)}."
+    some('*') => "At {place}, {name} already fits with {roll_call(advice.group)}."
+    some(_) => "At {place}, on another beat, {name} could fit with {roll_call(advice.group)}."
   }
 
   ["* works on beat {voice.start}, and + on another starting beat.", staying]

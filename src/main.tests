@@ -43,7 +43,7 @@ test "mend shades the moorings that could mend a voice" with scenarios {
        6  # # # # # # # # #
 
       * works on beat 4, and + on another starting beat.
-      Ben can't stay at e3.
+      At e3, Ben can't fit with Ada.
       """)
   })
 }
@@ -51,9 +51,10 @@ test "mend shades the moorings that could mend a voice" with scenarios {
 test "mend says whether a voice can stay where it is, and when nothing can help" with scenarios {
   with_game(() => {
     expect answers("mend a").ends_with("+ works, if you find the right starting beat.")
-    expect answers("moor a c2 0\nmoor b d2 3\nmend b").ends_with("Ben already fits at d2.")
+    expect answers("moor a c2 0\nmoor b d2 3\nmend b")
+      .ends_with("At d2, Ben already fits with Ada.")
     expect answers("moor a c2 0\nmoor b d2 0\nmend b")
-      .ends_with("Ben could stay at d2, on another beat.")
+      .ends_with("At d2, on another beat, Ben could fit with Ada.")
 
     // Ada and Ben agree, but leave no room.
     expect answers("lake 4\nmoor a c2 0\nmoor b f2 0\nmend c").ends_with("""
@@ -101,7 +102,7 @@ test "mend shades against the largest group, and moves no boat" with scenarios {
        8  # # # # # # # # # # # # #
 
       * works on beat 6, and + on another starting beat.
-      Dev could stay at i7, on another beat.
+      At i7, on another beat, Dev could fit with Ben and Cleo.
       """
     expect answer_after(moves + "mend d\n", "look") == answer_after(moves, "look")
   })
@@ -145,7 +146,7 @@ test "mend prefers a group that the voice fits, and keeps voices that agree" wit
        7  # # # # # # # # # #
 
       * works on beat 8, and + on another starting beat.
-      Ben already fits at i3.
+      At i3, Ben already fits with Cleo.
       """
 
     expect answer_after(moves, "mend a") == """
@@ -161,7 +162,7 @@ test "mend prefers a group that the voice fits, and keeps voices that agree" wit
        7  # # # # # # # # # #
 
       * works on beat 2, and + on another starting beat.
-      Ada can't stay at d5.
+      At d5, Ada can't fit with Ben and Cleo.
       """
   })
 }
@@ -184,7 +185,7 @@ test "mend leaves out as many voices as it has to" with scenarios {
        8  # # # # # # # # # # # # #
 
       * works on beat 0, and + on another starting beat.
-      Ada can't stay at k6.
+      At k6, Ada can't fit with Dev.
       """
   })
 }
@@ -209,7 +210,7 @@ test "mend chooses a group for each voice on the largest lake" with scenarios {
       10  # # # # # # # # # # 5 # # # #
 
       * works on beat 0, and + on another starting beat.
-      Eli could stay at m8, on another beat.
+      At m8, on another beat, Eli could fit with Ben, Cleo and Dev.
       """
 
     expect answer_after(moves, "mend a") == """
@@ -229,7 +230,7 @@ test "mend chooses a group for each voice on the largest lake" with scenarios {
       10  # # # # # # # # # # 5 # # # #
 
       * works on beat 0, and + on another starting beat.
-      Ada can't stay at e2.
+      At e2, Ada can't fit with Ben, Cleo and Dev.
       """
   })
 }
@@ -238,7 +239,8 @@ test "a voice that mend leaves out still counts toward winning" with scenarios {
   moves = winning_moves(5) + "beat a 1\n"
   with_game(() => {
     advice = answer_after(moves, "mend d")
-    expect advice.contains("leaves out Ada.") and advice.ends_with("Dev already fits at g7.")
+    expect advice.contains("leaves out Ada.")
+      and advice.ends_with("At g7, Dev already fits with Ben and Cleo.")
     expect not answer_after(moves + "mend d\n", "moor d g7").contains("falls into step")
     expect answer_after(moves + "mend d\n", "beat a 0").contains("falls into step")
   })
