@@ -265,6 +265,35 @@ test "mend names the voices that it judges against, even if none is left out" wi
   })
 }
 
+test "mend warns that a mooring may leave no room for those who are ashore" with scenarios {
+  (key, warning) =
+    ("+ works, if you find the right starting beat.", "A shaded mooring may leave no room for")
+  with_game(() => {
+    expect last_answer("lake 8, mend a").ends_with("\n{key}\n{warning} Ben, Cleo, Dev and Eli.")
+    expect last_answer("lake 8, mend a, moor a h3 0, mend a")
+      .ends_with("\nAda already fits at h3.\n{warning} Ben, Cleo, Dev and Eli.")
+    expect last_answer("lake 8, mend a, moor a h3 0, mend a, mend b")
+      .ends_with("\n{key}\n{warning} Cleo, Dev and Eli.")
+
+    // Every mooring of the first lake leaves room.
+    expect answers("mend a").ends_with("\n{key}\n{warning} Ben.")
+  })
+}
+
+test "mend's warning names just those who are ashore or left out" with scenarios {
+  four = "lake 8, moor a g6 0, moor b g9 0, moor c j6 9, moor d m5 4, mend e"
+  five = "{four}, moor e m8 1, mend e"
+  with_game(() => {
+    expect last_answer(four).ends_with("\n+ works, if you find the right starting beat.")
+    expect last_answer(five)
+      .ends_with("\nAt m8, on another beat, Eli could fit with Ada, Ben, Cleo and Dev.")
+    expect last_answer("{five}, lift a, mend d").contains("""
+      At m5, Dev already fits with Ben and Cleo.
+      A shaded mooring may leave no room for Ada and Eli.
+      """)
+  })
+}
+
 test "a hint comes in three steps, and the third is repeated" with scenarios {
   moves = "lake 5\nmoor a h5 7\nmoor b c5 3\nmoor c i6 11\nmoor d i7 6\n"
   opening = "This lake can be won in 2 moves.\nBen and Cleo needn't change.\nBegin with Dev.\n"
