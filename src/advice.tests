@@ -80,3 +80,30 @@ test "what mend says of a boat's own mooring is true of just the voices that it 
     expect sentence.contains(square(voice.column, voice.row)) and sentence.contains(verdict)
   }
 }
+
+test "a shaded mooring wins on some beat, unless mend warns about room" (seed: u64) {
+  var player = Player.midway(seed)
+  model = copy player.sitting.here()
+  for singer in 0..model.voices.size {
+    lines = player.ask(:mend(singer))
+    if lines.any(line => line.contains("may leave no room")) { continue }
+    wins =
+      model.places(Advice { singer, group: [] }).filter(move => model.after(singer, move).is_won())
+    for place in shaded(lines) { expect wins.any(move => (move.column, move.row) == place) }
+  }
+}
+
+// The column and row of each square that's shaded on an answer's map.
+fn shaded(lines: [Text]) -> List<(Int, Int)> {
+  var squares = List<(Int, Int)>()
+  for line in lines {
+    row = line.first_bytes(3).trim().to_int() else continue
+    for at, word in line.words().list() {
+      if word == "*" or word == "+" { squares.push((at - 1, row - 1)) }
+    }
+  }
+
+  squares
+}
+
+expect shaded([" 2  # * A +   Ada", "10  + #", "* works"]) == [(1, 1), (3, 1), (0, 9)]

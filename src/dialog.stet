@@ -7,6 +7,7 @@ import ./game { Game, Objection, is_carried_out, keeps_counts, keeps_score }
 import ./grouping
 import ./hearing
 import ./hints { HintStep, last_step }
+import ./lake { Spot }
 import ./mending { Aim }
 import ./planning { Move }
 import ./report
@@ -112,6 +113,14 @@ fn where_next(game: Game) -> Text {
 
 fn shading(round: Round, singer: Singer) -> List<Text> {
   require singer < round.boats.size
+
+  // Unless the answer warns about room, each shaded mooring wins the lake on some beat.
+  claim result.any(line => line.starts_with("A shaded mooring may leave no room"))
+    or every spot: Spot {
+      if mending.shade(round, grouping.choose_aim(round, singer), spot) is not none {
+        mending.wins_on_some_beat(round, singer, spot)
+      }
+    }
 
   name = cast.singer_name(singer)
   aim = grouping.choose_aim(round, singer)

@@ -60,6 +60,21 @@ pub fn shade(round: Round, aim: Aim, spot: Spot) -> Shade? {
   none
 }
 
+pub spec fn wins_on_some_beat(round: Round, singer: Singer, spot: Spot) -> Bool {
+  any start in 0..round.lake.tune.beats() { is_winning_move(round, singer, Boat { spot, start }) }
+}
+
+// Whether the singer may moor this boat, and the lake is then won.
+pub spec fn is_winning_move(round: Round, singer: Singer, boat: Boat) -> Bool {
+  round.is_free_for(singer, boat.spot)
+    and boat.start < round.lake.tune.beats()
+    and every after: Round {
+      if after.is_unchanged_but_for(singer, round) and after.boats.get(singer) == some(boat) {
+        wins(after)
+      }
+    }
+}
+
 // If the other boats are all moored and agree among themselves, then mending the last voice wins,
 // whether it was ashore or moored. `others` is `before` with that singer ashore.
 pub proof fn mending_the_last_voice_wins(

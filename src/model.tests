@@ -189,7 +189,7 @@ fn Model.keepable(self) -> List<List<Int>> {
   panic("the lake can't be won")
 }
 
-fn Model.after(self, singer: Int, voice: Voice) -> Model {
+pub fn Model.after(self, singer: Int, voice: Voice) -> Model {
   var next = copy self
   next.voices[singer] = voice
   next
