@@ -26,6 +26,7 @@ None.
 13. After `undo`, each singer has the mooring and beat that they had before the change that it takes
     back, or is ashore if they were ashore.
 14. `undo` changes nothing on any other lake, and never takes me to one.
+15. If `mend` shades moorings and gives no warning about room, each of them wins the lake on some beat.
 
 ## Other rules
 - Distance is steps along rows and columns. Land and reeds don't slow a voice or turn it aside.
@@ -50,7 +51,9 @@ None.
 - If the chosen singer is moored, the key is followed by a sentence on whether they fit where they
   are. It names the voices that the shading is judged against, whether or not any are left out. If
   nobody else is moored, it's just "Ada already fits at h3."
-- The shading doesn't promise that there's room for the boats that are still ashore.
+- While any other singer is ashore or left out, a shading then says "A shaded mooring may leave no
+  room for …", and names them all together, alphabetically. It does so on every lake, whether or not
+  there turns out to be room.
 - The shading is shown once, when it's asked for. It never names a new beat, which is the player's
   to work out. A boat's own mooring counts among those that could mend it.
 - A *move* is one accepted `moor` with a beat. It's *good* if it lowers by one the fewest moves to any

@@ -53,6 +53,14 @@ the shading is judged against. It may also be "At d3, on another beat, Ben could
 d3, Ben already fits with Ada". A hint may keep other voices, and so leave a boat where it can't fit
 with these.
 
+While any other singer is ashore, a shaded mooring may be a dead end, and `mend` says so. After
+`lake 8`, `mend a` ends:
+
+    + works, if you find the right starting beat.
+    A shaded mooring may leave no room for Ben, Cleo, Dev and Eli.
+
+If there's no such warning, every shaded mooring wins the lake on some beat.
+
 Two voices *agree* if every listener hears them a whole number of phrases apart, and not on the same
 phrase. If the other moored voices disagree among themselves, `mend` shades against the largest
 group of them that agrees and that the chosen voice could join. After `lake 3`, `moor a d2 0` and
@@ -130,8 +138,8 @@ Shading
 - A mooring is chosen for shading exactly when no other boat is on it and, on some starting beat, the
   voice would agree there with every other moored voice that isn't left out. It's a `*` exactly when
   the singer's present beat will do.
-- A move that would win is never left unshaded. But a shaded mooring needn't lead to a win: it may
-  leave no room for the singers who are ashore or left out.
+- A move that would win is never left unshaded. Unless the answer warns about room, each mooring
+  that's chosen for shading wins the lake on some beat.
 - `mend` leaves out nobody while the other voices agree. Otherwise it finds a group whenever there
   is one, leaves out as few voices as it can, and breaks ties as "Playing" says. Only other moored
   singers are left out, and nothing is ever shaded against two voices that disagree.

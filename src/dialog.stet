@@ -132,11 +132,20 @@ fn shading(round: Round, singer: Singer) -> List<Text> {
     ]
   }
 
+  prove every spot: Spot {
+    if grouping.outsiders(round, aim).is_empty() and mending.shade(round, aim, spot) is not none {
+      mending.wins_on_some_beat(round, singer, spot)
+    }
+  } by {
+    grouping.shading_against_everyone_wins(round, aim, spot)
+  }
+
   shading_heading(round, aim, shades.size)
     + [""]
     + chart.draw(round, aim)
     + [""]
     + shading_key(round, aim)
+    + warnings(round, aim)
 }
 
 fn shading_heading(round: Round, aim: Aim, count: Size) -> List<Text> {
@@ -178,6 +187,15 @@ fn own_mooring(round: Round, aim: Aim, boat: Boat) -> Text {
     some(:new_beat) => "At {place}, on another beat, {name} could fit with {names(group)}."
     none => "At {place}, {name} can't fit with {names(group)}."
   }
+}
+
+fn warnings(round: Round, aim: Aim) -> List<Text> {
+  claim result.any(line => line.starts_with("A shaded mooring may leave no room"))
+    or grouping.outsiders(round, aim).is_empty()
+
+  outsiders = grouping.outsiders(round, aim)
+  if outsiders.is_empty() { return [] }
+  ["A shaded mooring may leave no room for {names(outsiders)}."]
 }
 
 fn hint(round: Round, step: HintStep) -> List<Text> {

@@ -139,7 +139,7 @@ fn check_shading(model: Model, singer: Int, lines: [Text]) {
     expect parts.size == 3
     expect parts[0] == expected_heading(model, advice)
     check_chart(model, advice, parts[1])
-    expect parts[2] == expected_key(model, advice)
+    expect parts[2] == expected_key(model, advice) + expected_warnings(model, advice)
   } else {
     expect lines == [
       "No mooring can mend {name}'s voice. Another boat has to move or change its beat.",
@@ -176,6 +176,13 @@ fn expected_key(model: Model, advice: Advice) -> List<Text> {
   }
 
   ["* works on beat {voice.start}, and + on another starting beat.", staying]
+}
+
+fn expected_warnings(model: Model, advice: Advice) -> List<Text> {
+  everyone = List.filled_by(model.voices.size, singer => singer)
+  rest = everyone.filter(other => other != advice.singer and not advice.group.has(other))
+  if rest.is_empty() { return [] }
+  ["A shaded mooring may leave no room for {roll_call(rest)}."]
 }
 
 fn expected_hint(model: Model, times_asked: Int) -> List<Text> {

@@ -1,6 +1,6 @@
 // Chooses the voices that `mend` leaves out, when the others disagree among themselves.
 import ./hearing { agree, sound_well, wins }
-import ./mending { Aim, mends, shade }
+import ./mending { Aim, is_winning_move, mends, shade, wins_on_some_beat }
 import ./round { Boat, Round, Singer }
 import ./lake { Spot }
 
@@ -96,6 +96,24 @@ pub fn group(round: Round, aim: Aim) -> List<Singer> {
   }
 
   members
+}
+
+// The other singers who are ashore or left out, in alphabetical order.
+pub fn outsiders(round: Round, aim: Aim) -> List<Singer> {
+  claim is_alphabetical(result)
+  claim every other: Singer {
+    result.has(other)
+      == (other < round.boats.size and other != aim.singer and not is_in_group(round, aim, other))
+  }
+
+  var found = List<Singer>()
+  for other, entry in round.boats {
+    if other != aim.singer and (entry is none or aim.left_out.has(Singer(other))) {
+      found.push(other)
+    }
+  }
+
+  found
 }
 
 fn subsets(singers: [Singer]) -> List<List<Singer>> {
@@ -196,5 +214,20 @@ pub proof fn nothing_is_shaded_against_a_clash(round: Round, singer: Singer, spo
     }
 
     prove is_well_formed(round, first_alone) and leaves_a_group(round, first_alone)
+  }
+}
+
+// With nobody else ashore or left out, each shaded mooring wins on some beat.
+pub proof fn shading_against_everyone_wins(round: Round, aim: Aim, spot: Spot) {
+  require aim.singer < round.boats.size, aim == choose_aim(round, aim.singer)
+  require outsiders(round, aim).is_empty(), shade(round, aim, spot) is not none
+
+  claim wins_on_some_beat(round, aim.singer, spot)
+
+  nothing_is_shaded_against_a_clash(round, aim.singer, spot)
+  prove is_united(round, aim)
+  prove every other in 0..round.boats.size { other == aim.singer or is_in_group(round, aim, other) }
+  prove every boat: Boat {
+    if mends(round, aim, boat) { is_winning_move(round, aim.singer, boat) }
   }
 }

@@ -50,7 +50,10 @@ test "mend shades the moorings that could mend a voice" with scenarios {
 
 test "mend says whether a voice can stay where it is, and when nothing can help" with scenarios {
   with_game(() => {
-    expect answers("mend a").ends_with("+ works, if you find the right starting beat.")
+    expect answers("mend a").ends_with("""
+      + works, if you find the right starting beat.
+      A shaded mooring may leave no room for Ben.
+      """)
     expect answers("moor a c2 0\nmoor b d2 3\nmend b")
       .ends_with("At d2, Ben already fits with Ada.")
     expect answers("moor a c2 0\nmoor b d2 0\nmend b")
@@ -103,6 +106,7 @@ test "mend shades against the largest group, and moves no boat" with scenarios {
 
       * works on beat 6, and + on another starting beat.
       At i7, on another beat, Dev could fit with Ben and Cleo.
+      A shaded mooring may leave no room for Ada.
       """
     expect answer_after(moves + "mend d\n", "look") == answer_after(moves, "look")
   })
@@ -125,6 +129,7 @@ test "mend leaves out one of two voices that are on the same phrase" with scenar
        7  # # # # # # # # # #
 
       + works, if you find the right starting beat.
+      A shaded mooring may leave no room for Ben.
       """
   })
 }
@@ -147,6 +152,7 @@ test "mend prefers a group that the voice fits, and keeps voices that agree" wit
 
       * works on beat 8, and + on another starting beat.
       At i3, Ben already fits with Cleo.
+      A shaded mooring may leave no room for Ada.
       """
 
     expect answer_after(moves, "mend a") == """
@@ -186,6 +192,7 @@ test "mend leaves out as many voices as it has to" with scenarios {
 
       * works on beat 0, and + on another starting beat.
       At k6, Ada can't fit with Dev.
+      A shaded mooring may leave no room for Ben and Cleo.
       """
   })
 }
@@ -211,6 +218,7 @@ test "mend chooses a group for each voice on the largest lake" with scenarios {
 
       * works on beat 0, and + on another starting beat.
       At m8, on another beat, Eli could fit with Ben, Cleo and Dev.
+      A shaded mooring may leave no room for Ada.
       """
 
     expect answer_after(moves, "mend a") == """
@@ -231,6 +239,7 @@ test "mend chooses a group for each voice on the largest lake" with scenarios {
 
       * works on beat 0, and + on another starting beat.
       At e2, Ada can't fit with Ben, Cleo and Dev.
+      A shaded mooring may leave no room for Eli.
       """
   })
 }
@@ -240,7 +249,10 @@ test "a voice that mend leaves out still counts toward winning" with scenarios {
   with_game(() => {
     advice = answer_after(moves, "mend d")
     expect advice.contains("leaves out Ada.")
-      and advice.ends_with("At g7, Dev already fits with Ben and Cleo.")
+    expect advice.ends_with("""
+      At g7, Dev already fits with Ben and Cleo.
+      A shaded mooring may leave no room for Ada.
+      """)
     expect not answer_after(moves + "mend d\n", "moor d g7").contains("falls into step")
     expect answer_after(moves + "mend d\n", "beat a 0").contains("falls into step")
   })
@@ -274,9 +286,6 @@ test "mend warns that a mooring may leave no room for those who are ashore" with
       .ends_with("\nAda already fits at h3.\n{warning} Ben, Cleo, Dev and Eli.")
     expect last_answer("lake 8, mend a, moor a h3 0, mend a, mend b")
       .ends_with("\n{key}\n{warning} Cleo, Dev and Eli.")
-
-    // Every mooring of the first lake leaves room.
-    expect answers("mend a").ends_with("\n{key}\n{warning} Ben.")
   })
 }
 
