@@ -303,6 +303,34 @@ test "mend's warning names just those who are ashore or left out" with scenarios
   })
 }
 
+test "mend points to hint when two pairs each fit, but not with the other" with scenarios {
+  moves = "lake 5, moor a c5 4, moor b c6 0, moor c g6 10, moor d g7 0, mend a"
+  with_game(() => {
+    expect last_answer(moves).ends_with("""
+      * works on beat 4, and + on another starting beat.
+      At c5, Ada already fits with Ben.
+      A shaded mooring may leave no room for Cleo and Dev.
+      Type `hint` for a way forward.
+      """)
+    expect last_answer("{moves}, mend c").ends_with("""
+      * works on beat 10, and + on another starting beat.
+      At g6, Cleo already fits with Dev.
+      A shaded mooring may leave no room for Ada and Ben.
+      Type `hint` for a way forward.
+      """)
+  })
+}
+
+test "mend points to hint for a singer who's ashore, if it leaves a voice out" with scenarios {
+  with_game(() => {
+    expect last_answer("lake 7, moor c d2 5, moor d k4 1, mend a").ends_with("""
+      + works, if you find the right starting beat.
+      A shaded mooring may leave no room for Ben and Dev.
+      Type `hint` for a way forward.
+      """)
+  })
+}
+
 test "a hint comes in three steps, and the third is repeated" with scenarios {
   moves = "lake 5\nmoor a h5 7\nmoor b c5 3\nmoor c i6 11\nmoor d i7 6\n"
   opening = "This lake can be won in 2 moves.\nBen and Cleo needn't change.\nBegin with Dev.\n"
