@@ -107,3 +107,13 @@ fn shaded(lines: [Text]) -> List<(Int, Int)> {
 }
 
 expect shaded([" 2  # * A +   Ada", "10  + #", "* works"]) == [(1, 1), (3, 1), (0, 9)]
+
+test "mend points to hint exactly when no move of that boat would end every clash" (seed: u64) {
+  var player = Player.midway(seed)
+  model = copy player.sitting.here()
+  for singer in 0..model.voices.size {
+    moves = model.places(Advice { singer, group: [] })
+    is_stuck = not moves.any(move => model.after(singer, move).has_no_clash())
+    expect (player.ask(:mend(singer)).last() == "Type `hint` for a way forward.") == is_stuck
+  }
+}

@@ -54,6 +54,8 @@ pub fn Model.is_won(self) -> Bool {
   true
 }
 
+pub fn Model.has_no_clash(self) -> Bool { @all_agree(@moored().map(((singer, _)) => singer)) }
+
 // The voice that `mend` is asked about, and the singers that it shades against.
 pub data Advice { singer: Int, group: List<Int> }
 
