@@ -54,6 +54,8 @@ None.
 - While any other singer is ashore or left out, a shading then says "A shaded mooring may leave no
   room for …", and names them all together, alphabetically. It does so on every lake, whether or not
   there turns out to be room.
+- A shading that leaves a moored voice out ends with "Type `hint` for a way forward." Singers who are
+  only ashore don't bring that line.
 - The shading is shown once, when it's asked for. It never names a new beat, which is the player's
   to work out. A boat's own mooring counts among those that could mend it.
 - A *move* is one accepted `moor` with a beat. It's *good* if it lowers by one the fewest moves to any

@@ -70,9 +70,17 @@ group of them that agrees and that the chosen voice could join. After `lake 3`, 
     13 moorings could put Cleo in harmony with Ada.
 
 On a tie it prefers a group that the voice already agrees with, and then the first in alphabetical
-order. A boat that's left out keeps its mooring and still counts toward winning, so it needs mending
-too. If there's no such group, or the others all agree but leave no room, you're told that no
+order. If there's no such group, or the others all agree but leave no room, you're told that no
 mooring can mend the voice, and pointed to `hint`.
+
+A boat that's left out keeps its mooring and still counts toward winning, so the warning about room
+names it too, and you're pointed to `hint`. After `lake 5`, `moor a c5 4`, `moor b c6 0`,
+`moor c g6 10` and `moor d g7 0`, `mend a` ends:
+
+    * works on beat 4, and + on another starting beat.
+    At c5, Ada already fits with Ben.
+    A shaded mooring may leave no room for Cleo and Dev.
+    Type `hint` for a way forward.
 
 ## Taking a move back
 

@@ -27,6 +27,8 @@ const rules = """
 
 pub const line_too_long = "That isn't a command. The line is too long."
 
+const try_a_hint = "Type `hint` for a way forward."
+
 pub fn welcome(game: Game) -> List<Text> {
   first_steps = "Try `moor a c2 0` to moor Ada, `mend b` to see where Ben could go, or `help`."
   ["A ROUND ACROSS THE LAKE", "", rules, "", first_steps, ""] + introduction(game)
@@ -128,7 +130,7 @@ fn shading(round: Round, singer: Singer) -> List<Text> {
   if shades.is_empty() {
     return [
       "No mooring can mend {name}'s voice. Another boat has to move or change its beat.",
-      "Type `hint` for a way forward.",
+      try_a_hint,
     ]
   }
 
@@ -195,7 +197,8 @@ fn warnings(round: Round, aim: Aim) -> List<Text> {
 
   outsiders = grouping.outsiders(round, aim)
   if outsiders.is_empty() { return [] }
-  ["A shaded mooring may leave no room for {names(outsiders)}."]
+  no_room = "A shaded mooring may leave no room for {names(outsiders)}."
+  if aim.left_out.is_empty() { [no_room] } else { [no_room, try_a_hint] }
 }
 
 fn hint(round: Round, step: HintStep) -> List<Text> {

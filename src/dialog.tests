@@ -182,7 +182,12 @@ fn expected_warnings(model: Model, advice: Advice) -> List<Text> {
   everyone = List.filled_by(model.voices.size, singer => singer)
   rest = everyone.filter(other => other != advice.singer and not advice.group.has(other))
   if rest.is_empty() { return [] }
-  ["A shaded mooring may leave no room for {roll_call(rest)}."]
+  var lines: List<Text> = ["A shaded mooring may leave no room for {roll_call(rest)}."]
+  if rest.any(other => model.voices[other] is not none) {
+    lines.push("Type `hint` for a way forward.")
+  }
+
+  lines
 }
 
 fn expected_hint(model: Model, times_asked: Int) -> List<Text> {

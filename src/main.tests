@@ -107,6 +107,7 @@ test "mend shades against the largest group, and moves no boat" with scenarios {
       * works on beat 6, and + on another starting beat.
       At i7, on another beat, Dev could fit with Ben and Cleo.
       A shaded mooring may leave no room for Ada.
+      Type `hint` for a way forward.
       """
     expect answer_after(moves + "mend d\n", "look") == answer_after(moves, "look")
   })
@@ -130,6 +131,7 @@ test "mend leaves out one of two voices that are on the same phrase" with scenar
 
       + works, if you find the right starting beat.
       A shaded mooring may leave no room for Ben.
+      Type `hint` for a way forward.
       """
   })
 }
@@ -153,6 +155,7 @@ test "mend prefers a group that the voice fits, and keeps voices that agree" wit
       * works on beat 8, and + on another starting beat.
       At i3, Ben already fits with Cleo.
       A shaded mooring may leave no room for Ada.
+      Type `hint` for a way forward.
       """
 
     expect answer_after(moves, "mend a") == """
@@ -193,6 +196,7 @@ test "mend leaves out as many voices as it has to" with scenarios {
       * works on beat 0, and + on another starting beat.
       At k6, Ada can't fit with Dev.
       A shaded mooring may leave no room for Ben and Cleo.
+      Type `hint` for a way forward.
       """
   })
 }
@@ -219,6 +223,7 @@ test "mend chooses a group for each voice on the largest lake" with scenarios {
       * works on beat 0, and + on another starting beat.
       At m8, on another beat, Eli could fit with Ben, Cleo and Dev.
       A shaded mooring may leave no room for Ada.
+      Type `hint` for a way forward.
       """
 
     expect answer_after(moves, "mend a") == """
@@ -240,6 +245,7 @@ test "mend chooses a group for each voice on the largest lake" with scenarios {
       * works on beat 0, and + on another starting beat.
       At e2, Ada can't fit with Ben, Cleo and Dev.
       A shaded mooring may leave no room for Eli.
+      Type `hint` for a way forward.
       """
   })
 }
@@ -252,6 +258,7 @@ test "a voice that mend leaves out still counts toward winning" with scenarios {
     expect advice.ends_with("""
       At g7, Dev already fits with Ben and Cleo.
       A shaded mooring may leave no room for Ada.
+      Type `hint` for a way forward.
       """)
     expect not answer_after(moves + "mend d\n", "moor d g7").contains("falls into step")
     expect answer_after(moves + "mend d\n", "beat a 0").contains("falls into step")
@@ -296,9 +303,10 @@ test "mend's warning names just those who are ashore or left out" with scenarios
     expect last_answer(four).ends_with("\n+ works, if you find the right starting beat.")
     expect last_answer(five)
       .ends_with("\nAt m8, on another beat, Eli could fit with Ada, Ben, Cleo and Dev.")
-    expect last_answer("{five}, lift a, mend d").contains("""
+    expect last_answer("{five}, lift a, mend d").ends_with("""
       At m5, Dev already fits with Ben and Cleo.
       A shaded mooring may leave no room for Ada and Eli.
+      Type `hint` for a way forward.
       """)
   })
 }
