@@ -264,3 +264,120 @@ test "hint with anything after it isn't a hint" {
     > 1 The Millpond    2 singers, 1 listener, 1 hint
     """
 }
+
+test "after undo, a hint that was given in full is repeated for free" {
+  script = "hint, hint, hint, moor a d3 0, undo, hint, hint, hint, lakes"
+  expect hints_given(script) == """
+    This lake can be won in 2 moves.
+    Begin with Ada.
+    Type `hint` again for more.
+
+    This lake can be won in 2 moves.
+    Begin with Ada.
+    Ada should go to c2.
+    Type `hint` again for more.
+
+    This lake can be won in 2 moves.
+    Begin with Ada.
+    Ada should go to c2.
+    Type `moor a c2 0`.
+
+    This lake can be won in 2 moves.
+    Begin with Ada.
+    Ada should go to c2.
+    Type `moor a c2 0`.
+
+    This lake can be won in 2 moves.
+    Begin with Ada.
+    Ada should go to c2.
+    Type `moor a c2 0`.
+
+    This lake can be won in 2 moves.
+    Begin with Ada.
+    Ada should go to c2.
+    Type `moor a c2 0`.
+
+    > 1 The Millpond    2 singers, 1 listener, 3 hints
+    """
+}
+
+test "undo puts back each earlier step of this lake's hint, and the next is counted" {
+  script = """
+    lake 2, hint, moor a d2 0, hint, hint, moor b e3 4, hint, lake 3, hint, lake 2, undo, hint,
+    undo, hint, lakes
+    """
+  expect hints_given(script) == """
+    This lake can be won in 2 moves.
+    Begin with Ada.
+    Type `hint` again for more.
+
+    This lake can be won in 1 move.
+    Ada needn't change.
+    Begin with Ben.
+    Type `hint` again for more.
+
+    This lake can be won in 1 move.
+    Ada needn't change.
+    Begin with Ben.
+    Ben should go to d3.
+    Type `hint` again for more.
+
+    This lake can be won in 1 move.
+    Ben needn't change.
+    Begin with Ada.
+    Type `hint` again for more.
+
+    This lake can be won in 3 moves.
+    Begin with Ada.
+    Type `hint` again for more.
+
+    This lake can be won in 1 move.
+    Ada needn't change.
+    Begin with Ben.
+    Ben should go to d3.
+    Type `moor b d3 4`.
+
+    This lake can be won in 2 moves.
+    Begin with Ada.
+    Ada should go to d2.
+    Type `hint` again for more.
+
+    > 2 Two Banks       2 singers, 2 listeners, 6 hints
+      3 Evening Water   3 singers, 2 listeners, 1 hint
+    """
+}
+
+test "putting the boats back by hand starts the hint again, until that's undone" {
+  script = "hint, hint, moor a d3 0, lift a, hint, undo, hint, undo, hint, undo, hint, lakes"
+  expect hints_given(script) == """
+    This lake can be won in 2 moves.
+    Begin with Ada.
+    Type `hint` again for more.
+
+    This lake can be won in 2 moves.
+    Begin with Ada.
+    Ada should go to c2.
+    Type `hint` again for more.
+
+    This lake can be won in 2 moves.
+    Begin with Ada.
+    Type `hint` again for more.
+
+    This lake can be won in 1 move.
+    Ada needn't change.
+    Begin with Ben.
+    Type `hint` again for more.
+
+    This lake can be won in 2 moves.
+    Begin with Ada.
+    Ada should go to c2.
+    Type `moor a c2 0`.
+
+    This lake can be won in 2 moves.
+    Begin with Ada.
+    Ada should go to c2.
+    Type `moor a c2 0`.
+
+    > 1 The Millpond    2 singers, 1 listener, 5 hints
+    """
+}
