@@ -9,6 +9,8 @@ import ./model { Advice, Model, Request, Sitting, Voice, singer_names, square }
 // A game, and the same boats in the model.
 type Player { game: Game, sitting: Sitting }
 
+fn Player.new() -> Player { Player { game: Game(), sitting: Sitting() } }
+
 fn Player.ask(edit self, request: Request) -> List<Text> {
   if @sitting.objections(request).is_empty() { @sitting.carry_out(request) }
   :say(lines) = dialog.respond(edit @game, request.line()) else panic("no answer")
@@ -18,7 +20,7 @@ fn Player.ask(edit self, request: Request) -> List<Text> {
 // On any lake, each singer stays ashore or joins some of the others, since boats that are moored at
 // random seldom agree.
 fn Player.midway(seed: u64) -> Player {
-  var rng = random.new(seed), player = Player { game: Game(), sitting: Sitting() }
+  var rng = random.new(seed), player = Player()
   _ = player.ask(:lake(1 + rng.below(lakes.all.size)))
   for singer in 0..player.sitting.here().voices.size {
     if rng.below(6) == 0 { continue }
@@ -115,5 +117,37 @@ test "mend points to hint exactly when no move of that boat would end every clas
     moves = model.places(Advice { singer, group: [] })
     is_stuck = not moves.any(move => model.after(singer, move).has_no_clash())
     expect (player.ask(:mend(singer)).last() == "Type `hint` for a way forward.") == is_stuck
+  }
+}
+
+// What `hint` would say now.
+fn Player.next_hint(self) -> List<Text> {
+  var twin = copy self
+  twin.ask(:hint)
+}
+
+test "after undo, hint says what it would have said just before that change" (seed: u64) {
+  var rng = random.new(seed), player = Player()
+  var promised = List.filled(2, List<List<Text>>())  // For each change on the first two lakes.
+  for _ in 0..60 {
+    (singer, start) = (rng.below(2), rng.below(6))
+    request: Request = match rng.below(12) {
+      0 => :lake(1 + rng.below(2))
+      1..=3 => :undo
+      4..=7 => :hint
+      8 => if start < 2 { :clear } else { :lift(singer) }
+      9 => :beat(singer, start)
+      else => :moor(singer, 3, 1 + rng.below(2), start)
+    }
+
+    (here, boats) = (player.game.current, copy player.game.round().boats)
+    hint = player.next_hint()
+    _ = player.ask(request)
+    if player.game.rounds[here].boats == boats { continue }
+    if request is :undo {
+      expect promised[here].pop() == player.next_hint()
+    } else {
+      promised[here].push(hint)
+    }
   }
 }

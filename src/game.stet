@@ -225,7 +225,8 @@ fn moor(edit round: Round, singer: Singer, spot: Spot, beat: Int) {
   round.moor(singer, Boat { spot, start })
 }
 
-// Trying a move costs nothing: whatever moves a boat, `undo` is accepted and puts every lake back.
+// Trying a move costs nothing: whatever moves a boat, `undo` is accepted and puts every lake back,
+// with its hint's step and count.
 pub fn is_safe_to_try(game: Game, command: Command) -> Bool {
   claim result
 
@@ -233,5 +234,5 @@ pub fn is_safe_to_try(game: Game, command: Command) -> Bool {
   tried.apply(command) catch _ { return tried == game }
   if command is :undo or tried.rounds == game.rounds { return true }
   tried.apply(:undo) catch _ { return false }
-  tried.rounds == game.rounds and tried.current == game.current
+  tried.rounds == game.rounds and tried.hints == game.hints and tried.current == game.current
 }
