@@ -27,6 +27,7 @@ None.
     back, or is ashore if they were ashore.
 14. `undo` changes nothing on any other lake, and never takes me to one.
 15. If `mend` shades moorings and gives no warning about room, each of them wins the lake on some beat.
+16. After `undo`, `hint` says what it would have said just before the change that was taken back.
 
 ## Other rules
 - Distance is steps along rows and columns. Land and reeds don't slow a voice or turn it aside.
@@ -65,16 +66,17 @@ None.
 - A hint's first step gives the fewest moves, any moored singers whom the hinted moves would never
   change on the way to the win, and who begins. The second adds where, and the third the whole move,
   which is then repeated. While the boats win, `hint` only says so.
-- Each lake keeps its own step, and starts again whenever its boats change, even if they're put back.
-  A line that leaves them as they were, such as `clear` on an empty lake, doesn't start it again.
+- Each lake keeps its own step, and starts again at every change, even one that puts the boats back by
+  hand. A line that leaves them as they were, such as `clear` on an empty lake, doesn't start it again.
 - Each lake counts one hint for each step that's shown before its first win, and none for repeating
   the third. `clear` keeps the count, and `lakes` gives it unless it's 0.
 - A *change* is a `moor`, `beat`, `lift` or `clear` that leaves the boats different. Each lake
   remembers its latest 100, through visits to other lakes. `undo` takes back the latest one and
   forgets it, and is never itself a change. It answers as a move that left the boats like that would,
   or says "There's nothing to undo on this lake." and changes nothing.
-- `undo` puts back only the boats. A lake stays won (rule 8) and keeps its count of hints (rule 12).
-  Its hint starts again from the first step, since its boats have changed.
+- `undo` puts back the boats, and the step that this lake's hint had reached just before that change.
+  The next `hint` goes on from there, and is counted as usual. A lake stays won (rule 8) and keeps its
+  count of hints (rule 12), with any that were counted in between.
 - Any lake can be visited at any time. Each keeps its boats until the game ends. Nothing is saved.
 - After the first three lakes, no win sounds the same on every shore.
 - Commands may be in either case, and blank lines are ignored. A mistake is answered with one line on

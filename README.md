@@ -90,8 +90,11 @@ boats different, so one `undo` brings back all that a `clear` lifted, and a refu
 An `undo` can't itself be taken back.
 
 Each lake remembers its own latest 100 changes, even while you visit others, and `undo` never takes
-you to another lake. A lake that you've won stays won, and its count of hints stays too. Its hint
-starts again from the first step, as it does after any move.
+you to another lake. A lake that you've won stays won, and its count of hints stays too.
+
+`undo` also puts back the step that the lake's hint had reached just before the change, however far
+back you go. So after three `hint`s, `moor a d3 0` and `undo`, the next `hint` repeats the third step,
+and `lakes` still says "3 hints". Any hints that were counted in between stay counted.
 
 ## Hints
 
@@ -105,7 +108,8 @@ starts again from the first step, as it does after any move.
 
 Those who needn't change stay as they are if you follow the hints all the way. A second `hint` adds
 "Ben should stay at g3, on another beat", and a third gives the whole move, `moor b g3 9`. The hint
-starts again from its first step whenever that lake's boats change.
+starts again from its first step at every change on that lake, even one that puts the boats back by
+hand. Only `undo` brings back the step that it had reached.
 
 If several moves would do, a hint prefers a change of beat, then taking a moored boat elsewhere, then
 mooring a singer who's ashore. Ties go to the first singer in the alphabet, then the topmost mooring,
@@ -137,8 +141,9 @@ Moves
 
 Taking a move back
 - `undo` is accepted exactly when this lake remembers a change. It gives each singer the mooring and
-  beat that they had before the latest one, or brings them ashore if they were ashore, and forgets
-  that change. It changes nothing on any other lake, and keeps you on this one.
+  beat that they had before the latest one, or brings them ashore if they were ashore, puts back the
+  step that the hint had reached then, and forgets that change. It keeps the count of hints, changes
+  nothing on any other lake, and keeps you on this one.
 - A lake starts with nothing to undo. It remembers every change and nothing else, and forgets the
   oldest only to keep within 100. So any change can be taken back straight after it's made.
 

@@ -2,7 +2,7 @@
 import ./command { Command }
 import ./hearing
 import ./hints { Hints }
-import ./history { History }
+import ./history { History, Snapshot }
 import ./lake { Spot }
 import ./lakes
 import ./round { Beat, Boat, Refusal, Round, Singer, is_arrangement }
@@ -18,7 +18,7 @@ pub type Game {
   claim @current < @rounds.size and @won.size == @rounds.size and @hints.size == @rounds.size
   claim @histories.size == @rounds.size
   claim every index in 0..@rounds.size {
-    every boats in @histories[index].earlier { is_arrangement(@rounds[index].lake, boats) }
+    every was in @histories[index].earlier { is_arrangement(@rounds[index].lake, was.boats) }
   }
   // No win goes unmarked.
   claim every index in 0..@rounds.size {
@@ -127,7 +127,7 @@ spec fn boats_obey(command: Command, before: Round, after: Round, history: Histo
       and boat.start == beat
     :lift(singer) => after.is_unchanged_but_for(singer, before) and not is_moored(after, singer)
     :clear => after.lake == before.lake and every entry in after.boats { entry is none }
-    :undo => after.lake == before.lake and history.earlier.last() == after.boats
+    :undo => after.lake == before.lake and history.earlier.last()?.boats == after.boats
     :mend(_) | :hint | :look | :lakes | :lake(_) | :next | :help | :quit => after == before
   }
 }
@@ -140,6 +140,8 @@ spec fn hints_obey(command: Command, before: Game, after: Game) -> Bool {
     is_counted = not before.won[here] and was.count < u64.max_value()
     now.step == was.step + 1
       and if is_counted { now.count == was.count + 1 } else { now.count == was.count }
+  } else if command is :undo {
+    before.histories[here].earlier.last()?.hint_step == now.step and now.count == was.count
   } else if after.rounds[here].boats != before.rounds[here].boats {
     now.step == 0 and now.count == was.count
   } else {
@@ -151,11 +153,12 @@ spec fn history_obeys(command: Command, before: Game, after: Game) -> Bool {
   here = before.current
   was = before.histories[here].earlier
   now = after.histories.get(here)?.earlier else return false
-  boats = before.rounds[here].boats
   if command is :undo {
     was.size > 0 and now == was[..was.size - 1]
   } else if is_change(command, before, after) {
-    now == was.last_items(99) + [boats]
+    now
+      == was.last_items(99)
+        + [Snapshot { boats: before.rounds[here].boats, hint_step: before.hints[here].step }]
   } else {
     now == was
   }
@@ -173,7 +176,7 @@ pub fn Game.apply(edit self, command: Command) {
   claim if fails { self == old self }
 
   here = @current
-  boats_before = @rounds[here].boats
+  before = Snapshot { boats: @rounds[here].boats, hint_step: @hints[here].step }
   match command {
     :moor(singer, spot, start) => {
       moored = @boat_of(singer)
@@ -191,8 +194,9 @@ pub fn Game.apply(edit self, command: Command) {
     :hint => if not hearing.is_won(@round()) { @hints[here].advance(is_free: @won[here]) }
     :clear => @rounds[@current] = Round(@round().lake)
     :undo => {
-      boats = @histories[here].take_back() else fail Objection.nothing_to_undo
-      @rounds[here].put_back(boats)
+      earlier = @histories[here].take_back() else fail Objection.nothing_to_undo
+      @hints[here].step = earlier.hint_step
+      @rounds[here].put_back(earlier.boats)
     }
     :lake(number) => {
       if not 1 <= number <= @rounds.size { fail Objection.no_such_lake }
@@ -205,10 +209,12 @@ pub fn Game.apply(edit self, command: Command) {
     :look | :lakes | :help | :quit => {}
   }
 
-  if @rounds[here].boats != boats_before {
+  if @rounds[here].boats != before.boats {
     if hearing.is_won(@rounds[here]) { @won[here] = true }
-    @hints[here].step = 0
-    if command is not :undo { @histories[here].remember(boats_before) }
+    if command is not :undo {
+      @hints[here].step = 0
+      @histories[here].remember(before)
+    }
   }
 }
 

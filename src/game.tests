@@ -79,8 +79,9 @@ test "a lake stays won when its winning move is taken back, and its hints stay f
   expect game.won[0] and game.hints[0] == Hints { step: 1, count: 1 }
 }
 
-test "undo starts a hint again, and keeps its count" {
-  expect after(["hint", "hint", "moor a c2 0", "hint", "undo"]).hints[0] == Hints { count: 3 }
+test "undo puts a hint's step back, and keeps its count" {
+  expect after(["hint", "hint", "moor a c2 0", "hint", "undo"]).hints[0]
+    == Hints { step: 2, count: 3 }
 }
 
 test "commands that don't suit this lake are refused" {

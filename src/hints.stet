@@ -4,7 +4,7 @@ pub const last_step = 3
 
 pub type HintStep = Int where 0 <= it <= last_step
 
-// `step` is the latest one shown since the boats changed, or 0 if there's been none.
+// `step` is the latest one shown, or 0 for none. A change sets it to 0, and `undo` puts it back.
 pub data Hints { step: HintStep = 0, count: u64 = 0 }
 
 pub fn Hints.advance(edit self, is_free: Bool) {

@@ -1,7 +1,9 @@
 import ./helpers { boat }
 
-// A different arrangement for each number.
-fn numbered(number: Int) -> List<Boat?> { [boat("b2", number / 25), boat("c2", number % 25)] }
+// A different snapshot for each number.
+fn numbered(number: Int) -> Snapshot {
+  Snapshot { boats: [boat("b2", number / 25), boat("c2", number % 25)], hint_step: number % 4 }
+}
 
 fn after_changes(count: Int) -> History {
   var history = History()

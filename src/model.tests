@@ -369,14 +369,15 @@ pub fn Request.line(self) -> Text {
 
 pub fn initial(singer: Int) -> Str { "ABCDE"[singer..singer + 1] }
 
-// What a change did to one lake: the singers that it touched, and where each of them was.
-pub data Note { lake: Int, touched: List<(Int, Voice?)> }
+// What a change did to one lake: the singers that it touched, where each of them was, and how often
+// its hint had been asked for.
+pub data Note { lake: Int, touched: List<(Int, Voice?)>, times_asked: Int }
 
 pub data Sitting {
   models: List<Model>,
   won: Set<Int> = Set(),
   current: Int = 0,
-  asked: List<Int> = [],    // The lake of each hint that was asked for since its boats changed.
+  asked: List<Int> = [],    // The lake of each hint that was asked for since it started again.
   counted: List<Int> = [],  // The lake of each hint that counts.
   diary: List<Note> = [],   // The changes that are remembered, on all the lakes together.
 }
@@ -465,7 +466,9 @@ pub fn Sitting.carry_out(edit self, request: Request) {
     :clear => for edit voice in voices { voice = none }
     :undo => {
       latest = @diary.find_last_where(note => note.lake == index) else panic("nothing to undo")
-      for (singer, was) in @diary.remove(latest).touched { voices[singer] = was }
+      note = @diary.remove(latest)
+      for (singer, was) in note.touched { voices[singer] = was }
+      @asked = @asked.filter(other => other != index) + List.filled(note.times_asked, index)
     }
     :lake(number) => @current = number - 1
     :next => @current += 1
@@ -477,7 +480,6 @@ pub fn Sitting.carry_out(edit self, request: Request) {
   }
 
   if request is :moor(_, _, _, _) | :beat(_, _) | :lift(_) | :clear { @note_change(before) }
-  if @models[index] != before { @asked.retain(other => other != index) }
   if @here().is_won() { @won.add(@current) }
 }
 
@@ -487,7 +489,8 @@ fn Sitting.note_change(edit self, before: Model) {
     .filled_by(before.voices.size, singer => (singer, before.voices[singer]))
     .filter(((singer, was)) => @here().voices[singer] != was)
   if touched.is_empty() { return }
-  @diary.push(Note { lake, touched })
+  @diary.push(Note { lake, touched, times_asked: @times_asked() })
+  @asked.retain(other => other != lake)
   if @diary.count(note => note.lake == lake) > 100 {
     @diary.remove(@diary.find_where(note => note.lake == lake) else panic("no oldest change"))
   }
