@@ -176,8 +176,8 @@ fn shading_key(round: Round, aim: Aim) -> List<Text> {
   ["* works on beat {boat.start}, and + on another starting beat.", own_mooring(round, aim, boat)]
 }
 
-// The singer's letter hides the shade of their own mooring, so that's put into words. They name the
-// group, since a hint may keep other voices.
+// The singer's letter hides the shade of their own mooring, so that's put into words. The sentence
+// names the group, since a hint may keep other voices.
 fn own_mooring(round: Round, aim: Aim, boat: Boat) -> Text {
   require aim.singer < round.boats.size
 
@@ -191,6 +191,7 @@ fn own_mooring(round: Round, aim: Aim, boat: Boat) -> Text {
   }
 }
 
+// What the shading doesn't promise, and where to turn if it can't end every clash.
 fn warnings(round: Round, aim: Aim) -> List<Text> {
   claim result.any(line => line.starts_with("A shaded mooring may leave no room"))
     or grouping.outsiders(round, aim).is_empty()

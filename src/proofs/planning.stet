@@ -57,6 +57,7 @@ proof fn reaching_a_goal_wins(round: Round, goal: Win) {
   require is_win(round.lake, goal), distance(round, goal) == 0
   claim wins(round)
 
+  // With no move left to make, every boat has one of the goal's places.
   prove every entry in round.boats { is_in(goal, entry) }
 }
 
