@@ -48,10 +48,13 @@ No starting beat can please them both, but `mend b` shows where Ben could go, an
     * works on beat 4, and + on another starting beat.
     At e3, Ben can't fit with Ada.
 
-Ben's letter hides his own mooring, so the last line says how he fits there, and names the voices that
-the shading is judged against. It may also be "At d3, on another beat, Ben could fit with Ada" or "At
-d3, Ben already fits with Ada". A hint may keep other voices, and so leave a boat where it can't fit
-with these.
+Ben's letter hides his own mooring, so the last line says how he fits there, and names the voices
+that the shading is judged against. A hint may keep other voices, and so leave a boat where it can't
+fit with these. The line's other forms are below, and the last is for when nobody else is moored.
+
+    At d3, on another beat, Ben could fit with Ada.
+    At d3, Ben already fits with Ada.
+    Ben already fits at d3.
 
 While any other singer is ashore, a shaded mooring may be a dead end, and `mend` says so. After
 `lake 8`, `mend a` ends:
@@ -122,7 +125,8 @@ Each step that you're shown counts as one hint, and `lakes` gives each lake's co
 ## What's proved
 
 The proofs cover what the game works out, and what a command does once it has been read. Reading your
-line, asking for the right shading or hint, and printing the answer are only tested.
+line, asking for the right shading or hint, and printing the answer are only tested, except that
+`mend`'s answer is proved to warn about room whenever it has to.
 
 Winning
 - An arrangement is judged a win exactly when every boat is moored and every listener hears the
@@ -181,9 +185,14 @@ Crashes
 - Everything that's printed. Generated games, which use every kind of move and change lakes, have
   each answer compared with a separate model (src/model.tests). That covers the map and its shading,
   the count and the names that `mend` gives, the table of delays, the listeners' rows, "in harmony",
-  the complaints, whether a boat can stay where it is, the reasons for refusing a move, what each step
-  of a hint says, the answers to `undo`, the list of lakes and the closing song. The welcome, the
-  help, the answers to a mistyped line and the widths of columns have examples.
+  the complaints, how a boat fits where it is, whom the warning about room names and that it's given
+  only while someone is ashore or left out, the reasons for refusing a move, what each step of a hint
+  says, the answers to `undo`, the list of lakes and the closing song. The welcome, the help, the
+  answers to a mistyped line and the widths of columns have examples.
+- The advice is true as it reads (src/advice.tests). What `mend` says of a boat's own mooring holds
+  for just the voices that it names, and it points to `hint` exactly when no move of that boat would
+  make all the moored voices agree. After `undo`, `hint` gives the very words that it would have given
+  before the change.
 - A hint comes within a tenth of a second. That's timed on each lake with nobody moored, which is
   when it has the most moves to plan.
 - Every lake can be won, and following the shading finds every win.

@@ -1,5 +1,7 @@
 # Reviews
 
+The owner has since settled all four of the questions below, and NOTES.md has the rules as they now are.
+
 ## 2027-01-08, at f601b43, after `undo` was added
 
 **No bug found.**
