@@ -57,6 +57,7 @@ fn Player.hinted_win(self) -> Model {
 }
 
 test "what mend says of a boat's own mooring is true of just the voices that it names" (seed: u64) {
+  set_time_limit(120s)
   var player = Player.midway(seed)
   (model, win) = (copy player.sitting.here(), player.hinted_win())
   expect win.is_won()
