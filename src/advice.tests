@@ -1,10 +1,10 @@
 // Takes the game's advice at its word, as a player would. The model is only asked which voices
 // agree, and not what should be printed, so these tests don't share a mistake in that rule.
 import random
-import ./dialog
 import ./game { Game }
 import ./lakes
 import ./model { Advice, Model, Request, Sitting, Voice, singer_names, square }
+import ./play { said }
 
 // A game, and the same boats in the model.
 type Player { game: Game, sitting: Sitting }
@@ -13,8 +13,7 @@ fn Player.new() -> Player { Player { game: Game(), sitting: Sitting() } }
 
 fn Player.ask(edit self, request: Request) -> List<Text> {
   if @sitting.objections(request).is_empty() { @sitting.carry_out(request) }
-  :say(lines) = dialog.respond(edit @game, request.line()) else panic("no answer")
-  lines
+  said(edit @game, request.line())
 }
 
 // On any lake, each singer stays ashore or joins some of the others, since boats that are moored at
@@ -40,9 +39,9 @@ fn Player.hinted_win(self) -> Model {
   var game = copy @game
   for _ in @sitting.here().voices {
     for _ in 0..3 {
-      :say(lines) = dialog.respond(edit game, "hint") else panic("no answer")
+      lines = said(edit game, "hint")
       if lines[lines.size - 1].strip_prefix("Type `moor") is some(rest) {
-        _ = dialog.respond(edit game, "moor" + rest.trim_suffix("`."))
+        _ = said(edit game, "moor" + rest.trim_suffix("`."))
       }
     }
   }

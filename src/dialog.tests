@@ -6,11 +6,7 @@ import ./lakes
 import ./model {
   Advice, Model, Request, Sitting, Voice, initial, listed, listener_names, singer_names, square,
 }
-
-fn said(edit game: Game, line: Str) -> List<Text> {
-  :say(lines) = respond(edit game, line) else panic("no answer")
-  lines
-}
+import ./play { said }
 
 // The widths of columns are left to the tests that show a whole answer.
 fn squeezed(line: Str) -> Text { line.words().list().join(" ") }

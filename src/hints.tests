@@ -1,17 +1,16 @@
 // Whole sittings in which the player asks for hints.
-import ./dialog
-import ./game { Game }
+import server/scenarios
+import ./play { play }
 
-// Plays lines that are separated by commas. Returns the answers to `hint`, and the rows of `lakes`
-// that have a win or a count.
+with scenarios
+
+// The answers to `hint`, and the rows of `lakes` that have a win or a count.
 fn hints_given(script: Str) -> Text {
-  var game = Game(), answers = List<Text>()
-  for part in script.split(',') {
-    line = part.trim()
-    :say(lines) = dialog.respond(edit game, line) else panic("no answer")
-    if line.lower_ascii().starts_with("hint") { answers.push(lines.join("\n")) }
-    if line == "lakes" {
-      answers.push(lines.filter(row => row.count(",") > 1).join("\n"))
+  var answers = List<Text>()
+  for turn in play(script) {
+    if turn.line.lower_ascii().starts_with("hint") { answers.push(turn.answer) }
+    if turn.line == "lakes" {
+      answers.push(turn.answer.lines().filter(row => row.count(",") > 1).join("\n"))
     }
   }
 
