@@ -20,33 +20,6 @@ test "a lake stays won after its boats move" {
   expect game.won[0] and not game.won[1..].has(true)
 }
 
-test "each step of a hint is counted once" {
-  asked = each(0..=5)
-  shown = min(asked, 3)
-  expect game_after("look" + ", hint".repeat(asked)).hints[0]
-    == Hints { step: shown, count: u64(shown) }
-}
-
-test "a hint starts again when the boats change, even if they're put back, and keeps its count" {
-  change = each("moor a d2", "beat a 1", "lift a", "clear", "moor b d2")
-  game = game_after("moor a c2 0, hint, hint, {change}, moor a c2 0, hint")
-  expect game.hints[0] == Hints { step: 1, count: 3 }
-}
-
-test "a hint goes on after a line that leaves the boats alone, or a visit to another lake" {
-  second = Hints { step: 2, count: 2 }
-  line = each("moor a c2 0", "moor a c2", "beat a 0", "mend b", "look", "lakes", "help", "lake 1")
-  expect game_after("moor a c2 0, hint, {line}, hint").hints[0] == second
-  expect game_after("hint, clear, hint").hints[0] == second
-  game = game_after("hint, next, moor a d2, hint, lake 1, hint")
-  expect game.hints[..3] == [second, Hints { step: 1, count: 1 }, Hints {}]
-}
-
-test "hints after a lake's first win are free" {
-  game = game_after("hint, moor a c2 0, moor b d2 3, hint, clear, hint, hint")
-  expect game.hints[0] == Hints { step: 2, count: 1 }
-}
-
 test "undo takes back one change of any kind" {
   change = each("moor a d2", "moor a d2 1", "moor c f2 6", "beat b 1", "lift a", "clear")
   game = game_after("lake 3, moor a e2 0, moor b c3 10, {change}, undo")
@@ -71,10 +44,6 @@ test "a lake stays won when its winning move is taken back, and its hints stay f
   game = game_after("hint, moor a c2 0, moor b d2 3, undo, hint")
   expect game.round().boats == [boat("c2", 0), none]
   expect game.won[0] and game.hints[0] == Hints { step: 1, count: 1 }
-}
-
-test "undo puts a hint's step back, and keeps its count" {
-  expect game_after("hint, hint, moor a c2 0, hint, undo").hints[0] == Hints { step: 2, count: 3 }
 }
 
 test "commands that don't suit this lake are refused" {

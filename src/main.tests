@@ -40,33 +40,6 @@ test "a move is answered with the map and what's heard" {
     """
 }
 
-test "a hint comes in three steps, and the third is repeated" {
-  moves = "lake 5, moor a h5 7, moor b c5 3, moor c i6 11, moor d i7 6"
-  opening = "This lake can be won in 2 moves.\nBen and Cleo needn't change.\nBegin with Dev.\n"
-  (place, more) = ("Dev should stay at i7, on another beat.\n", "Type `hint` again for more.")
-  expect last_answer("{moves}, hint") == opening + more
-  expect last_answer("{moves}, hint, hint") == opening + place + more
-  for asked in 3..=5 {
-    expect last_answer(moves + ", hint".repeat(asked)) == opening + place + "Type `moor d i7 4`."
-  }
-
-  expect last_answer("{moves}, hint, hint, hint, look") == last_answer("{moves}, look")
-  expect last_answer("{winning(5)}, hint") == "The round is already in step."
-}
-
-test "the list of lakes gives each one's count of hints" {
-  moves = "hint, {winning(1)}, next, hint, hint, {winning(2)}, {winning(3)}"
-  expect last_answer("{moves}, next, hint, next, hint, hint, lakes").starts_with("""
-      1 The Millpond    2 singers, 1 listener, won with 1 hint
-      2 Two Banks       2 singers, 2 listeners, won with 2 hints
-      3 Evening Water   3 singers, 2 listeners, won
-      4 The Island      3 singers, 3 listeners, 1 hint
-    > 5 The Horseshoe   4 singers, 4 listeners, 2 hints
-      6 The Reed Beds   3 singers, 3 listeners
-
-    """)
-}
-
 test "a win is announced, and marked in the list of lakes" {
   expect not last_answers("moor a c2 0, moor b d2 2", 2).contains("falls into step")
   output = last_answers("moor a c2 0, moor b d2 3, next, lakes", 3)

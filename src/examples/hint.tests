@@ -1,6 +1,7 @@
-// Whole sittings in which the player asks for hints.
+// Sittings in which the player asks for hints.
 import server/scenarios
-import ./play { play }
+import ../hints { Hints }
+import ../play { game_after, last_answer, play, winning }
 
 with scenarios
 
@@ -15,6 +16,60 @@ fn hints_given(script: Str) -> Text {
   }
 
   answers.join("\n\n")
+}
+
+test "a hint comes in three steps, and the third is repeated" {
+  moves = "lake 5, moor a h5 7, moor b c5 3, moor c i6 11, moor d i7 6"
+  opening = "This lake can be won in 2 moves.\nBen and Cleo needn't change.\nBegin with Dev.\n"
+  (place, more) = ("Dev should stay at i7, on another beat.\n", "Type `hint` again for more.")
+  expect last_answer("{moves}, hint") == opening + more
+  expect last_answer("{moves}, hint, hint") == opening + place + more
+  for asked in 3..=5 {
+    expect last_answer(moves + ", hint".repeat(asked)) == opening + place + "Type `moor d i7 4`."
+  }
+
+  expect last_answer("{moves}, hint, hint, hint, look") == last_answer("{moves}, look")
+  expect last_answer("{winning(5)}, hint") == "The round is already in step."
+}
+
+test "the list of lakes gives each one's count of hints" {
+  moves = "hint, {winning(1)}, next, hint, hint, {winning(2)}, {winning(3)}"
+  expect last_answer("{moves}, next, hint, next, hint, hint, lakes").starts_with("""
+      1 The Millpond    2 singers, 1 listener, won with 1 hint
+      2 Two Banks       2 singers, 2 listeners, won with 2 hints
+      3 Evening Water   3 singers, 2 listeners, won
+      4 The Island      3 singers, 3 listeners, 1 hint
+    > 5 The Horseshoe   4 singers, 4 listeners, 2 hints
+      6 The Reed Beds   3 singers, 3 listeners
+
+    """)
+}
+
+test "each step of a hint is counted once" {
+  asked = each(0..=5)
+  shown = min(asked, 3)
+  expect game_after("look" + ", hint".repeat(asked)).hints[0]
+    == Hints { step: shown, count: u64(shown) }
+}
+
+test "a hint starts again when the boats change, even if they're put back, and keeps its count" {
+  change = each("moor a d2", "beat a 1", "lift a", "clear", "moor b d2")
+  game = game_after("moor a c2 0, hint, hint, {change}, moor a c2 0, hint")
+  expect game.hints[0] == Hints { step: 1, count: 3 }
+}
+
+test "a hint goes on after a line that leaves the boats alone, or a visit to another lake" {
+  second = Hints { step: 2, count: 2 }
+  line = each("moor a c2 0", "moor a c2", "beat a 0", "mend b", "look", "lakes", "help", "lake 1")
+  expect game_after("moor a c2 0, hint, {line}, hint").hints[0] == second
+  expect game_after("hint, clear, hint").hints[0] == second
+  game = game_after("hint, next, moor a d2, hint, lake 1, hint")
+  expect game.hints[..3] == [second, Hints { step: 1, count: 1 }, Hints {}]
+}
+
+test "hints after a lake's first win are free" {
+  game = game_after("hint, moor a c2 0, moor b d2 3, hint, clear, hint, hint")
+  expect game.hints[0] == Hints { step: 2, count: 1 }
 }
 
 test "on an empty lake nobody is kept, and repeating the third step isn't counted" {
@@ -262,6 +317,10 @@ test "hint with anything after it isn't a hint" {
 
     > 1 The Millpond    2 singers, 1 listener, 1 hint
     """
+}
+
+test "undo puts a hint's step back, and keeps its count" {
+  expect game_after("hint, hint, moor a c2 0, hint, undo").hints[0] == Hints { step: 2, count: 3 }
 }
 
 test "after undo, a hint that was given in full is repeated for free" {
