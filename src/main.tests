@@ -58,6 +58,12 @@ test "a line of 4,096 bytes with its ending is read whole" {
   expect printed("lift" + "a{ending}".pad_start(4092)) == "Ada is ashore."
 }
 
+test "a line that's one byte too long is refused, even if that's only spaces" {
+  (longest, too_many) = ("lift" + "a".pad_start(4091), "quit".pad_end(4096))
+  expect printed("{longest}\n{too_many}\nlift b\n")
+    == "Ada is ashore.\n\n{too_long}\n\nBen is ashore."
+}
+
 test "a longer line gets one answer, and no part of it is carried out" {
   (size, ending) = (each(4097, 4098, 8192, 70_000), each("\n", "\r\n"))
   line = "quit" + "quit{ending}".pad_start(size - 4)
@@ -68,6 +74,7 @@ test "a longer line gets one answer, and no part of it is carried out" {
 test "the game takes no arguments" {
   with_game(() => {
     expect run_command("--help").stdout.contains("usage")
-    expect run_command("extra").exit_code == 2
+    refused = run_command("extra")
+    expect refused.exit_code == 2 and refused.stdout == "" and refused.stderr.contains("operands")
   })
 }

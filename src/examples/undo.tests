@@ -115,6 +115,26 @@ test "a lake stays won when its winning move is taken back, and its hints stay f
   expect game.won[0] and game.hints[0] == Hints { step: 1, count: 1 }
 }
 
+test "a win that's taken back is no longer announced, but is still listed" {
+  moves = "hint, moor a c2 0, moor b d2 3, undo"
+  expect last_answer(moves) == last_answer("moor a c2 0")
+  expect last_answers("{moves}, hint, lakes", 2) == """
+    This lake can be won in 1 move.
+    Ada needn't change.
+    Begin with Ben.
+    Type `hint` again for more.
+
+    > 1 The Millpond    2 singers, 1 listener, won with 1 hint
+      2 Two Banks       2 singers, 2 listeners
+      3 Evening Water   3 singers, 2 listeners
+      4 The Island      3 singers, 3 listeners
+      5 The Horseshoe   4 singers, 4 listeners
+      6 The Reed Beds   3 singers, 3 listeners
+      7 Five Lanterns   4 singers, 5 listeners
+      8 The Great Mere  5 singers, 5 listeners
+    """
+}
+
 test "a win that undo brings back is announced again" {
   win = "lake 2, moor a d2 0, moor b d3 4"
   expect last_answer("{win}, clear, undo") == last_answer(win)

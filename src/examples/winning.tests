@@ -53,3 +53,22 @@ test "the columns line up on the largest lake, where numbers have two digits" {
     Type `lake 1` for one that's still waiting for its song.
     """)
 }
+
+test "next rows on from a win to the last lake, and no further" {
+  output = last_answers("{winning(7)}, next, next", 3)
+  expect output.contains("""
+    The round falls into step on every shore. As Ada begins, they hear:
+
+                                Miller    Angler    Shepherd  Hermit    Heron
+      Lamplight on the water    Ada       Ada       Ada       Ada       Ada
+      Oars are lying still      Cleo      Ben       Dev       Dev       Dev
+      Sing, and let it travel   Ben       Cleo      Ben       Ben       Ben
+      Over to the mill          Dev       Dev       Cleo      Cleo      Cleo
+
+    Type `next` to row on.
+
+    Lake 8 of 8: The Great Mere
+    The tune has 5 phrases of 3 beats, so it repeats every 15.
+    """)
+  expect output.ends_with("\n\nThis is the last lake. Type `lakes` to see the others.")
+}
