@@ -1,41 +1,25 @@
 // Takes the game's advice at its word, as a player would. The model is only asked which voices
 // agree, and not what should be printed, so these tests don't share a mistake in that rule.
 import random
-import ./game { Game }
 import ./lakes
-import ./model { Advice, Model, Request, Sitting, Voice, singer_names, square }
+import ./model { Advice, Model, Request, Voice, singer_names, square }
 import ./play { said }
+import ./trial { Trial }
 
-// A game, and the same boats in the model.
-type Player { game: Game, sitting: Sitting }
-
-fn Player.new() -> Player { Player { game: Game(), sitting: Sitting() } }
-
-fn Player.ask(edit self, request: Request) -> List<Text> {
-  if @sitting.objections(request).is_empty() { @sitting.carry_out(request) }
-  said(edit @game, request.line())
-}
-
-// On any lake, each singer stays ashore or joins some of the others, since boats that are moored at
-// random seldom agree.
-fn Player.midway(seed: u64) -> Player {
-  var rng = random.new(seed), player = Player()
-  _ = player.ask(:lake(1 + rng.below(lakes.all.size)))
-  for singer in 0..player.sitting.here().voices.size {
+// On any lake, each singer stays ashore or joins some of the others.
+fn Trial.midway(seed: u64) -> Trial {
+  var rng = random.new(seed), trial = Trial()
+  _ = trial.answer(:lake(1 + rng.below(lakes.all.size)))
+  for singer in 0..trial.sitting.here().voices.size {
     if rng.below(6) == 0 { continue }
-    model = player.sitting.here()
-    group = model.other_singers(singer).filter(_ => rng.below(3) > 0)
-    var places = model.places(Advice { singer, group })
-    if places.is_empty() { places = model.places(Advice { singer, group: [] }) }
-    place = places[rng.below(places.size)]
-    _ = player.ask(:moor(singer, place.column, place.row, place.start))
+    _ = trial.answer(trial.joining_move(edit rng, singer, ignore_one_in: 3))
   }
 
-  player
+  trial
 }
 
 // The boats once the player has typed each move that `hint` gives.
-fn Player.hinted_win(self) -> Model {
+fn Trial.hinted_win(self) -> Model {
   var game = copy @game
   for _ in @sitting.here().voices {
     for _ in 0..3 {
@@ -57,12 +41,12 @@ fn Player.hinted_win(self) -> Model {
 
 test "what mend says of a boat's own mooring is true of just the voices that it names" (seed: u64) {
   set_time_limit(120s)
-  var player = Player.midway(seed)
-  (model, win) = (copy player.sitting.here(), player.hinted_win())
+  var trial = Trial.midway(seed)
+  (model, win) = (copy trial.sitting.here(), trial.hinted_win())
   expect win.is_won()
   for singer, entry in model.voices {
     voice = entry else continue
-    lines = player.ask(:mend(singer))
+    lines = trial.answer(:mend(singer))
     key = lines.find_where(line => line.starts_with("* works")) else continue
     sentence = lines[key + 1]
     named = model.other_singers(singer).filter(other => sentence.contains(singer_names[other]))
@@ -84,10 +68,10 @@ test "what mend says of a boat's own mooring is true of just the voices that it 
 }
 
 test "a shaded mooring wins on some beat, unless mend warns about room" (seed: u64) {
-  var player = Player.midway(seed)
-  model = copy player.sitting.here()
+  var trial = Trial.midway(seed)
+  model = copy trial.sitting.here()
   for singer in 0..model.voices.size {
-    lines = player.ask(:mend(singer))
+    lines = trial.answer(:mend(singer))
     if lines.any(line => line.contains("may leave no room")) { continue }
     wins =
       model.places(Advice { singer, group: [] }).filter(move => model.after(singer, move).is_won())
@@ -111,23 +95,23 @@ fn shaded(lines: [Text]) -> List<(Int, Int)> {
 expect shaded([" 2  # * A +   Ada", "10  + #", "* works"]) == [(1, 1), (3, 1), (0, 9)]
 
 test "mend points to hint exactly when no move of that boat would end every clash" (seed: u64) {
-  var player = Player.midway(seed)
-  model = copy player.sitting.here()
+  var trial = Trial.midway(seed)
+  model = copy trial.sitting.here()
   for singer in 0..model.voices.size {
     moves = model.places(Advice { singer, group: [] })
     is_stuck = not moves.any(move => model.after(singer, move).has_no_clash())
-    expect (player.ask(:mend(singer)).last() == "Type `hint` for a way forward.") == is_stuck
+    expect (trial.answer(:mend(singer)).last() == "Type `hint` for a way forward.") == is_stuck
   }
 }
 
 // What `hint` would say now.
-fn Player.next_hint(self) -> List<Text> {
+fn Trial.next_hint(self) -> List<Text> {
   var twin = copy self
-  twin.ask(:hint)
+  twin.answer(:hint)
 }
 
 test "after undo, hint says what it would have said just before that change" (seed: u64) {
-  var rng = random.new(seed), player = Player()
+  var rng = random.new(seed), trial = Trial()
   var promised = List.filled(2, List<List<Text>>())  // For each change on the first two lakes.
   for _ in 0..60 {
     (singer, start) = (rng.below(2), rng.below(6))
@@ -140,12 +124,12 @@ test "after undo, hint says what it would have said just before that change" (se
       else => :moor(singer, 3, 1 + rng.below(2), start)
     }
 
-    (here, boats) = (player.game.current, copy player.game.round().boats)
-    hint = player.next_hint()
-    _ = player.ask(request)
-    if player.game.rounds[here].boats == boats { continue }
+    (here, boats) = (trial.game.current, copy trial.game.round().boats)
+    hint = trial.next_hint()
+    _ = trial.answer(request)
+    if trial.game.rounds[here].boats == boats { continue }
     if request is :undo {
-      expect promised[here].pop() == player.next_hint()
+      expect promised[here].pop() == trial.next_hint()
     } else {
       promised[here].push(hint)
     }

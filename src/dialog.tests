@@ -6,7 +6,7 @@ import ./lakes
 import ./model {
   Advice, Model, Request, Sitting, Voice, initial, listed, listener_names, singer_names, square,
 }
-import ./play { said }
+import ./trial { Trial }
 
 // The widths of columns are left to the tests that show a whole answer.
 fn squeezed(line: Str) -> Text { line.words().list().join(" ") }
@@ -243,22 +243,16 @@ fn check_lake_list(sitting: Sitting, lines: [Text]) {
   }
 }
 
-// The game and the model, which are given the same requests.
-type Trial { game: Game, sitting: Sitting }
-
-fn Trial.new() -> Trial { Trial { game: Game(), sitting: Sitting() } }
-
 // Types a request, and checks the answer to it.
 fn Trial.ask(edit self, request: Request) {
-  lines = said(edit @game, request.line().lower_ascii())
-  expect lines.all(line => line.size <= 80)
   objections = @sitting.objections(request)
+  lines = @answer(request)
+  expect lines.all(line => line.size <= 80)
   if not objections.is_empty() {
     expect lines.size == 1 and objections.has(lines[0])
     return
   }
 
-  @sitting.carry_out(request)
   match request {
     :moor(_, _, _, _) | :beat(_, _) | :lift(_) | :clear | :undo => check_scene(@sitting, lines)
     :mend(singer) => check_shading(@sitting.here(), singer, lines)
@@ -415,12 +409,7 @@ test "boats that agree in rival groups are mended as the model says" (seed: u64)
   trial.ask(:lake([5, 7, 8][rng.below(3)]))  // These have four singers or more.
   singers = trial.sitting.here().voices.size
   for singer in 0..singers {
-    model = trial.sitting.here()
-    group = model.other_singers(singer).filter(_ => rng.below(2) == 0)
-    var places = model.places(Advice { singer, group })
-    if places.is_empty() { places = model.places(Advice { singer, group: [] }) }
-    place = places[rng.below(places.size)]
-    trial.ask(:moor(singer, place.column, place.row, place.start))
+    trial.ask(trial.joining_move(edit rng, singer, ignore_one_in: 2))
   }
 
   for singer in 0..singers { trial.ask(:mend(singer)) }
