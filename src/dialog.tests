@@ -466,7 +466,9 @@ test "any line is answered, in lines that fit a terminal" (lines: List<(Verb, Li
       :other(text) => text
     })
 
-    if respond(edit game, "{verb.name} {operands.join(" ")}") is :say(answer) {
+    // main refuses a longer line, and is proved never to pass one to `respond`.
+    typed = "{verb.name} {operands.join(" ")}"
+    if respond(edit game, typed.first_bytes(command.max_line_bytes)) is :say(answer) {
       expect answer.join("\n").lines().all(line => line.size <= 80)
     }
   }
