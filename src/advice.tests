@@ -127,7 +127,7 @@ test "after undo, hint says what it would have said just before that change" (se
     (here, boats) = (trial.game.current, copy trial.game.round().boats)
     hint = trial.next_hint()
     _ = trial.answer(request)
-    if trial.game.rounds[here].boats == boats { continue }
+    if trial.game.puzzles[here].round.boats == boats { continue }
     if request is :undo {
       expect promised[here].pop() == trial.next_hint()
     } else {

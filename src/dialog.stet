@@ -50,7 +50,9 @@ pub fn respond(edit game: Game, line: [u8]) -> Reply {
 
   // A hint moves no boat and marks no lake as won.
   claim if command.parse(line) returns some(:hint) {
-    game.rounds == (old game).rounds and game.won == (old game).won
+    game.puzzles.size == (old game).puzzles.size and every index, was in (old game).puzzles {
+      game.puzzles[index].round == was.round and game.puzzles[index].was_won == was.was_won
+    }
   }
 
   // Only a line that's read as `quit` ends the sitting, and only one that's read as blank goes
@@ -72,7 +74,7 @@ pub fn respond(edit game: Game, line: [u8]) -> Reply {
   match command {
     :moor(_, _, _) | :beat(_, _) | :lift(_) | :clear | :undo => :say(scene(game))
     :mend(singer) => :say(shading(game.round(), singer))
-    :hint => :say(hint(game.round(), game.hints[game.current].step))
+    :hint => :say(hint(game.round(), game.here().hints.step))
     :look | :lake(_) | :next => :say(introduction(game))
     :lakes => :say(lake_list(game))
     :help => :say(help())
@@ -84,7 +86,7 @@ fn introduction(game: Game) -> List<Text> {
   lake = game.round().lake
   tune = lake.tune
   [
-    "Lake {game.current + 1} of {game.rounds.size}: {lake.name}",
+    "Lake {game.current + 1} of {game.puzzles.size}: {lake.name}",
     "The tune has {tune.phrases} phrases of {tune.phrase_beats} beats, so it repeats every {tune.beats()}.",
     lake.advice,
     "",
@@ -108,8 +110,9 @@ fn congratulations(game: Game) -> List<Text> {
 }
 
 fn where_next(game: Game) -> Text {
-  waiting = game.won.find(false) else return "Every lake has had its song. Good night!"
-  if game.won.get(game.current + 1) == false { return "Type `next` to row on." }
+  waiting = game.puzzles.find_where(puzzle => not puzzle.was_won)
+    else return "Every lake has had its song. Good night!"
+  if game.puzzles.get(game.current + 1)?.was_won == false { return "Type `next` to row on." }
   "Type `lake {waiting + 1}` for one that's still waiting for its song."
 }
 
@@ -229,12 +232,13 @@ fn what_to_type(move: Move) -> Text {
 }
 
 fn lake_list(game: Game) -> List<Text> {
-  List.filled_by(game.rounds.size, index => {
-    lake = game.rounds[index].lake
+  List.filled_by(game.puzzles.size, index => {
+    puzzle = game.puzzles[index]
+    lake = puzzle.round.lake
     marker = if index == game.current { ">" } else { " " }
     cast_size =
       "{lake.tune.phrases} singers, {lake.listeners.size.with_noun("listener", "listeners")}"
-    ending = standing(game.won[index], game.hints[index].count)
+    ending = standing(puzzle.was_won, puzzle.hints.count)
     "{marker} {index + 1} {lake.name.pad_end(16)}{cast_size}{ending}"
   })
 }
@@ -265,7 +269,7 @@ fn objection_message(game: Game, objection: Objection) -> Text {
   match objection {
     :not_singing => "Only A to {cast.letter(game.round().boats.size - 1)} sing on this lake."
     :ashore(singer) => "{cast.singer_name(singer)} is ashore."
-    :no_such_lake => "The lakes are numbered 1 to {game.rounds.size}."
+    :no_such_lake => "The lakes are numbered 1 to {game.puzzles.size}."
     :no_next_lake => "This is the last lake. Type `lakes` to see the others."
     :nothing_to_undo => "There's nothing to undo on this lake."
   }

@@ -421,7 +421,7 @@ test "following the hints wins each lake" {
   var trial = Trial()
   trial.ask(:lake(index + 1))
   for _ in solutions[index] { trial.play(0, :follow_hint) }
-  expect trial.game.won[index]
+  expect trial.game.puzzles[index].was_won
 }
 
 // Generated games are seldom long enough to win more than a few lakes.
@@ -435,7 +435,7 @@ test "the lakes can be won from any one onward or backward, and stay marked once
     trial.play(0, :clear)
   }
 
-  expect not trial.game.won.has(false)
+  expect trial.game.puzzles.all(puzzle => puzzle.was_won)
 }
 
 test "each voice of each win is tried on every beat, and on the one past each end" {

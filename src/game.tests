@@ -10,14 +10,14 @@ test "a boat that's given no beat keeps its own, or starts on 0" {
 test "each lake keeps its own boats, and clear empties only this one" {
   game = game_after("moor a c2 1, next, moor b d2 2, lake 3, moor c d2 3, clear, lake 1")
   expect game.round().boats == [boat("c2", 1), none]
-  expect game.rounds[1].boats == [none, boat("d2", 2)]
-  expect game.rounds[2].boats == [none, none, none]
+  expect game.puzzles[1].round.boats == [none, boat("d2", 2)]
+  expect game.puzzles[2].round.boats == [none, none, none]
 }
 
 test "a lake stays won after its boats move" {
-  expect game_after("moor a c2 0, moor b d2 2").won.all(is_won => not is_won)
+  expect game_after("moor a c2 0, moor b d2 2").puzzles.all(puzzle => not puzzle.was_won)
   game = game_after("moor a c2 0, moor b d2 2, beat b 3, lift a")
-  expect game.won[0] and not game.won[1..].has(true)
+  expect game.puzzles[0].was_won and game.puzzles[1..].all(puzzle => not puzzle.was_won)
 }
 
 test "commands that don't suit this lake are refused" {

@@ -48,28 +48,29 @@ test "the list of lakes gives each one's count of hints" {
 test "each step of a hint is counted once" {
   asked = each(0..=5)
   shown = min(asked, 3)
-  expect game_after("look" + ", hint".repeat(asked)).hints[0]
+  expect game_after("look" + ", hint".repeat(asked)).puzzles[0].hints
     == Hints { step: shown, count: u64(shown) }
 }
 
 test "a hint starts again when the boats change, even if they're put back, and keeps its count" {
   change = each("moor a d2", "beat a 1", "lift a", "clear", "moor b d2")
   game = game_after("moor a c2 0, hint, hint, {change}, moor a c2 0, hint")
-  expect game.hints[0] == Hints { step: 1, count: 3 }
+  expect game.puzzles[0].hints == Hints { step: 1, count: 3 }
 }
 
 test "a hint goes on after a line that leaves the boats alone, or a visit to another lake" {
   second = Hints { step: 2, count: 2 }
   line = each("moor a c2 0", "moor a c2", "beat a 0", "mend b", "look", "lakes", "help", "lake 1")
-  expect game_after("moor a c2 0, hint, {line}, hint").hints[0] == second
-  expect game_after("hint, clear, hint").hints[0] == second
+  expect game_after("moor a c2 0, hint, {line}, hint").puzzles[0].hints == second
+  expect game_after("hint, clear, hint").puzzles[0].hints == second
   game = game_after("hint, next, moor a d2, hint, lake 1, hint")
-  expect game.hints[..3] == [second, Hints { step: 1, count: 1 }, Hints {}]
+  expect game.puzzles[..3].map(puzzle => puzzle.hints)
+    == [second, Hints { step: 1, count: 1 }, Hints {}]
 }
 
 test "hints after a lake's first win are free" {
   game = game_after("hint, moor a c2 0, moor b d2 3, hint, clear, hint, hint")
-  expect game.hints[0] == Hints { step: 2, count: 1 }
+  expect game.puzzles[0].hints == Hints { step: 2, count: 1 }
 }
 
 test "on an empty lake nobody is kept, and repeating the third step isn't counted" {
@@ -320,7 +321,8 @@ test "hint with anything after it isn't a hint" {
 }
 
 test "undo puts a hint's step back, and keeps its count" {
-  expect game_after("hint, hint, moor a c2 0, hint, undo").hints[0] == Hints { step: 2, count: 3 }
+  expect game_after("hint, hint, moor a c2 0, hint, undo").puzzles[0].hints
+    == Hints { step: 2, count: 3 }
 }
 
 test "after undo, a hint that was given in full is repeated for free" {

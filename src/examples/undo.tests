@@ -96,7 +96,8 @@ test "each lake remembers its own latest 100 changes" {
   changes = List.filled_by(101, number => "moor a d2 {number % 6}").join(", ")
   undos = List<Text>.filled(100, "undo").join(", ")
   script = "{changes}, next, {changes}, {undos}, lake 1, {undos}"
-  expect game_after(script).rounds[..2].all(round => round.boats == [boat("d2", 0), none])
+  game = game_after(script)
+  expect game.puzzles[..2].all(puzzle => puzzle.round.boats == [boat("d2", 0), none])
   expect game_after("{script}, undo") fails Objection.nothing_to_undo
 }
 
@@ -112,7 +113,7 @@ test "a change that's taken back is forgotten, and no undo is taken back" {
 test "a lake stays won when its winning move is taken back, and its hints stay free" {
   game = game_after("hint, moor a c2 0, moor b d2 3, undo, hint")
   expect game.round().boats == [boat("c2", 0), none]
-  expect game.won[0] and game.hints[0] == Hints { step: 1, count: 1 }
+  expect game.puzzles[0].was_won and game.puzzles[0].hints == Hints { step: 1, count: 1 }
 }
 
 test "a win that's taken back is no longer announced, but is still listed" {
