@@ -1,17 +1,16 @@
 // What the game says to the player.
+import ./answers/mend
 import ./cast
 import ./chart
 import ./command { Command, Misread, Verb }
 import ./finale
 import ./game { Game, Objection, is_carried_out, keeps_counts, keeps_score }
-import ./grouping
 import ./hearing
 import ./hints { HintStep, last_step }
-import ./lake { Spot }
-import ./mending { Aim }
 import ./planning { Move }
 import ./report
-import ./round { Boat, Refusal, Round, Singer }
+import ./round { Refusal, Round }
+import ./wording { names }
 
 pub type Reply = say(List<Text>) | ignore | leave
 
@@ -26,8 +25,6 @@ const rules = """
   """
 
 pub const line_too_long = "That isn't a command. The line is too long."
-
-const try_a_hint = "Type `hint` for a way forward."
 
 pub fn welcome(game: Game) -> List<Text> {
   first_steps = "Try `moor a c2 0` to moor Ada, `mend b` to see where Ben could go, or `help`."
@@ -73,7 +70,7 @@ pub fn respond(edit game: Game, line: [u8]) -> Reply {
 
   match command {
     :moor(_, _, _) | :beat(_, _) | :lift(_) | :clear | :undo => :say(scene(game))
-    :mend(singer) => :say(shading(game.round(), singer))
+    :mend(singer) => :say(mend.answer(game.round(), singer))
     :hint => :say(hint(game.round(), game.here().hints.step))
     :look | :lake(_) | :next => :say(introduction(game))
     :lakes => :say(lake_list(game))
@@ -114,95 +111,6 @@ fn where_next(game: Game) -> Text {
     else return "Every lake has had its song. Good night!"
   if game.puzzles.get(game.current + 1)?.was_won == false { return "Type `next` to row on." }
   "Type `lake {waiting + 1}` for one that's still waiting for its song."
-}
-
-fn shading(round: Round, singer: Singer) -> List<Text> {
-  require singer < round.boats.size
-
-  // Unless the answer warns about room, each shaded mooring wins the lake on some beat.
-  claim result.any(line => line.starts_with("A shaded mooring may leave no room"))
-    or every spot: Spot {
-      if mending.shade(round, grouping.choose_aim(round, singer), spot) is not none {
-        mending.wins_on_some_beat(round, singer, spot)
-      }
-    }
-
-  name = cast.singer_name(singer)
-  aim = grouping.choose_aim(round, singer)
-  shades = round.lake.squares().filter_map(spot => mending.shade(round, aim, spot))
-  if shades.is_empty() {
-    return [
-      "No mooring can mend {name}'s voice. Another boat has to move or change its beat.",
-      try_a_hint,
-    ]
-  }
-
-  prove every spot: Spot {
-    if grouping.outsiders(round, aim).is_empty() and mending.shade(round, aim, spot) is not none {
-      mending.wins_on_some_beat(round, singer, spot)
-    }
-  } by {
-    grouping.shading_against_everyone_wins(round, aim, spot)
-  }
-
-  shading_heading(round, aim, shades.size)
-    + [""]
-    + chart.draw(round, aim)
-    + [""]
-    + shading_key(round, aim)
-    + warnings(round, aim)
-}
-
-fn shading_heading(round: Round, aim: Aim, count: Size) -> List<Text> {
-  name = cast.singer_name(aim.singer)
-  moorings = count.with_noun("mooring", "moorings")
-  if aim.left_out.is_empty() {
-    return ["{moorings} could mend {name}'s voice, if the other boats stay as they are."]
-  }
-
-  [
-    "The other voices disagree, so this leaves out {names(aim.left_out)}.",
-    "{moorings} could put {name} in harmony with {names(grouping.group(round, aim))}.",
-  ]
-}
-
-fn names(singers: [Singer]) -> Text {
-  require not singers.is_empty()
-
-  report.in_words(singers.map(singer => copy cast.singer_name(singer)))
-}
-
-fn shading_key(round: Round, aim: Aim) -> List<Text> {
-  require aim.singer < round.boats.size
-
-  boat = round.boats[aim.singer] else return ["+ works, if you find the right starting beat."]
-  ["* works on beat {boat.start}, and + on another starting beat.", own_mooring(round, aim, boat)]
-}
-
-// The singer's letter hides the shade of their own mooring, so that's put into words. The sentence
-// names the group, since a hint may keep other voices.
-fn own_mooring(round: Round, aim: Aim, boat: Boat) -> Text {
-  require aim.singer < round.boats.size
-
-  (name, place) = (cast.singer_name(aim.singer), boat.spot.name())
-  group = grouping.group(round, aim)
-  if group.is_empty() { return "{name} already fits at {place}." }
-  match mending.shade(round, aim, boat.spot) {
-    some(:same_beat) => "At {place}, {name} already fits with {names(group)}."
-    some(:new_beat) => "At {place}, on another beat, {name} could fit with {names(group)}."
-    none => "At {place}, {name} can't fit with {names(group)}."
-  }
-}
-
-// What the shading doesn't promise, and where to turn if it can't end every clash.
-fn warnings(round: Round, aim: Aim) -> List<Text> {
-  claim result.any(line => line.starts_with("A shaded mooring may leave no room"))
-    or grouping.outsiders(round, aim).is_empty()
-
-  outsiders = grouping.outsiders(round, aim)
-  if outsiders.is_empty() { return [] }
-  no_room = "A shaded mooring may leave no room for {names(outsiders)}."
-  if aim.left_out.is_empty() { [no_room] } else { [no_room, try_a_hint] }
 }
 
 fn hint(round: Round, step: HintStep) -> List<Text> {

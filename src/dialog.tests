@@ -6,6 +6,7 @@ import ./lakes
 import ./model {
   Advice, Model, Request, Sitting, Voice, initial, listed, listener_names, singer_names, square,
 }
+import ./round { Singer }
 import ./trial { Trial }
 
 // The widths of columns are left to the tests that show a whole answer.

@@ -4,6 +4,7 @@ import ./hearing { entry_beat, is_content }
 import ./lake { Spot }
 import ./round { Round, Singer }
 import ./tune { Tune }
+import ./wording { in_words }
 
 // A moored singer as one listener hears them, beginning on `beat` of the tune.
 data Entry { singer: Singer, beat: Size }
@@ -87,12 +88,4 @@ fn slip(tune: Tune, lead: Entry, entry: Entry) -> Int {
 
   late = (entry.beat - lead.beat).floor_mod(tune.phrase_beats)
   if 2 * late <= tune.phrase_beats { late } else { late - tune.phrase_beats }
-}
-
-// Joins items as in "A, B and C".
-pub fn in_words(items: [Text]) -> Text {
-  require not items.is_empty()
-
-  last = items.size - 1
-  if last == 0 { items[0] } else { "{items[..last].join(", ")} and {items[last]}" }
 }
