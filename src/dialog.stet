@@ -1,16 +1,15 @@
-// What the game says to the player.
+// What the game says to the player: the welcome, the view of a lake, and which answer a line gets.
+import ./answers/hint
+import ./answers/lake_list
 import ./answers/mend
-import ./cast
+import ./answers/mistakes
 import ./chart
-import ./command { Command, Misread, Verb }
+import ./command { Verb }
 import ./finale
 import ./game { Game, Objection, is_carried_out, keeps_counts, keeps_score }
 import ./hearing
-import ./hints { HintStep, last_step }
-import ./planning { Move }
 import ./report
-import ./round { Refusal, Round }
-import ./wording { names }
+import ./round { Refusal }
 
 pub type Reply = say(List<Text>) | ignore | leave
 
@@ -23,8 +22,6 @@ const rules = """
   On the map:   . open water   , reeds   # land   1 a listener   A Ada's boat
   Under it, a row for each listener shows the beat on which each voice begins.
   """
-
-pub const line_too_long = "That isn't a command. The line is too long."
 
 pub fn welcome(game: Game) -> List<Text> {
   first_steps = "Try `moor a c2 0` to moor Ada, `mend b` to see where Ben could go, or `help`."
@@ -58,11 +55,12 @@ pub fn respond(edit game: Game, line: [u8]) -> Reply {
   claim (result is :ignore) == (command.parse(line) returns none)
   claim terminates
 
-  command = (command.parse(line) catch e { return :say([misread_message(e)]) }) else return :ignore
+  command =
+    (command.parse(line) catch e { return :say([mistakes.misread_message(e)]) }) else return :ignore
   game.apply(command) catch e {
     message = match e {
-      Objection(objection) => objection_message(game, objection)
-      Refusal(refusal) => refusal_message(game.round(), refusal)
+      Objection(objection) => mistakes.objection_message(game, objection)
+      Refusal(refusal) => mistakes.refusal_message(game.round(), refusal)
     }
 
     return :say([message])
@@ -71,9 +69,9 @@ pub fn respond(edit game: Game, line: [u8]) -> Reply {
   match command {
     :moor(_, _, _) | :beat(_, _) | :lift(_) | :clear | :undo => :say(scene(game))
     :mend(singer) => :say(mend.answer(game.round(), singer))
-    :hint => :say(hint(game.round(), game.here().hints.step))
+    :hint => :say(hint.answer(game.round(), game.here().hints.step))
     :look | :lake(_) | :next => :say(introduction(game))
-    :lakes => :say(lake_list(game))
+    :lakes => :say(lake_list.answer(game))
     :help => :say(help())
     :quit => :leave
   }
@@ -113,82 +111,6 @@ fn where_next(game: Game) -> Text {
   "Type `lake {waiting + 1}` for one that's still waiting for its song."
 }
 
-fn hint(round: Round, step: HintStep) -> List<Text> {
-  moves = planning.plan(round) else return ["This lake can't be won."]
-  first = moves.first() else return ["The round is already in step."]
-  var lines: List<Text> = ["This lake can be won in {moves.size.with_noun("move", "moves")}."]
-  untouched = planning.untouched(round, moves)
-  if not untouched.is_empty() { lines.push("{names(untouched)} needn't change.") }
-  lines.push("Begin with {cast.singer_name(first.singer)}.")
-  if step >= 2 { lines.push(where_to(round, first)) }
-  lines.push(if step == last_step { what_to_type(first) } else { "Type `hint` again for more." })
-  lines
-}
-
-fn where_to(round: Round, move: Move) -> Text {
-  (name, spot) = (cast.singer_name(move.singer), move.boat.spot)
-  if round.singer_at(spot) == move.singer {
-    "{name} should stay at {spot.name()}, on another beat."
-  } else {
-    "{name} should go to {spot.name()}."
-  }
-}
-
-fn what_to_type(move: Move) -> Text {
-  initial = cast.letter(move.singer).lower_ascii()
-  "Type `moor {initial} {move.boat.spot.name()} {move.boat.start}`."
-}
-
-fn lake_list(game: Game) -> List<Text> {
-  List.filled_by(game.puzzles.size, index => {
-    puzzle = game.puzzles[index]
-    lake = puzzle.round.lake
-    marker = if index == game.current { ">" } else { " " }
-    cast_size =
-      "{lake.tune.phrases} singers, {lake.listeners.size.with_noun("listener", "listeners")}"
-    ending = standing(puzzle.was_won, puzzle.hints.count)
-    "{marker} {index + 1} {lake.name.pad_end(16)}{cast_size}{ending}"
-  })
-}
-
-fn standing(is_won: Bool, hint_count: u64) -> Text {
-  noun = if hint_count == 1 { "hint" } else { "hints" }
-  match (is_won, hint_count) {
-    (false, 0) => ""
-    (true, 0) => ", won"
-    (false, _) => ", {hint_count} {noun}"
-    (true, _) => ", won with {hint_count} {noun}"
-  }
-}
-
 fn help() -> List<Text> {
   [rules, ""] + Verb.all.map(verb => "  {verb.usage.pad_end(27)}{verb.purpose}")
-}
-
-fn misread_message(misread: Misread) -> Text {
-  match misread {
-    :unknown_verb => "That isn't a command. Type `help` for the list."
-    :unknown_singer => "Name a singer by their initial or their name, such as a or Ada."
-    :misused(verb) => "Type `{verb.usage}` to {verb.purpose}."
-  }
-}
-
-fn objection_message(game: Game, objection: Objection) -> Text {
-  match objection {
-    :not_singing => "Only A to {cast.letter(game.round().boats.size - 1)} sing on this lake."
-    :ashore(singer) => "{cast.singer_name(singer)} is ashore."
-    :no_such_lake => "The lakes are numbered 1 to {game.puzzles.size}."
-    :no_next_lake => "This is the last lake. Type `lakes` to see the others."
-    :nothing_to_undo => "There's nothing to undo on this lake."
-  }
-}
-
-fn refusal_message(round: Round, refusal: Refusal) -> Text {
-  match refusal {
-    :off_the_map => "That square is off the map."
-    :on_land => "That square is dry land."
-    :in_reeds => "No boat can moor in the reeds."
-    :taken_by(singer) => "{cast.singer_name(singer)} is already moored there."
-    :no_such_beat => "This tune's beats are 0 to {round.lake.tune.beats() - 1}."
-  }
 }

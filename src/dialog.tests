@@ -1,6 +1,7 @@
 // Plays generated games, and compares what's printed with the model.
 import random
-import ./helpers { puddle, solutions }
+import ./cast
+import ./helpers { solutions }
 import ./lake
 import ./lakes
 import ./model {
@@ -451,9 +452,6 @@ test "each voice of each win is tried on every beat, and on the one past each en
     }
   }
 }
-
-// None of the game's own lakes gets this answer.
-expect hint(Round(puddle()), 1) == ["This lake can't be won."]
 
 type Word = singer(Singer) | square(lake.Spot) | number(Int) | other(Text)
 

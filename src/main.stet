@@ -1,6 +1,7 @@
 // A Round Across the Lake: reads a command from each line of input, and prints the answer.
 import cli
 import io
+import ./answers/mistakes
 import ./command { max_line_bytes }
 import ./dialog
 import ./game { Game }
@@ -34,7 +35,7 @@ fn play() {
   say(dialog.welcome(game))
   loop {
     next = input.read_line(max_line_bytes) catch io.Error { reason: :too_large, .. } {
-      say([dialog.line_too_long])
+      say([mistakes.line_too_long])
       skip_line(edit input)
       continue
     }

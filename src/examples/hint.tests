@@ -1,7 +1,10 @@
 // Sittings in which the player asks for hints.
 import server/scenarios
+import ../answers/hint
+import ../helpers { puddle }
 import ../hints { Hints }
 import ../play { game_after, last_answer, play, winning }
+import ../round { Round }
 
 with scenarios
 
@@ -441,3 +444,6 @@ test "putting the boats back by hand starts the hint again, until that's undone"
     > 1 The Millpond    2 singers, 1 listener, 5 hints
     """
 }
+
+// None of the game's own lakes gets this answer.
+expect hint.answer(Round(puddle()), 1) == ["This lake can't be won."]
