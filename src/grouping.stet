@@ -1,15 +1,11 @@
 // Chooses the voices that `mend` leaves out, when the others disagree among themselves.
 import ./hearing { agree, sound_well, wins }
-import ./mending { Aim, is_winning_move, mends, shade, wins_on_some_beat }
+import ./mending {
+  Aim, boat_in_group, group, is_alphabetical, is_in_group, is_winning_move, mends, shade,
+  wins_on_some_beat,
+}
 import ./round { Boat, Round, Singer }
 import ./lake { Spot }
-
-spec fn is_in_group(round: Round, aim: Aim, other: Int) -> Bool {
-  0 <= other < round.boats.size
-    and round.boats[other] is not none
-    and other != aim.singer
-    and not aim.left_out.has(other)
-}
 
 // Whether every two voices of the group agree.
 spec fn is_united(round: Round, aim: Aim) -> Bool {
@@ -44,13 +40,6 @@ spec fn is_as_good(round: Round, aim: Aim, rival: Aim) -> Bool {
   group(round, aim) <= group(round, rival)
 }
 
-// This also means that nobody is listed twice.
-spec fn is_alphabetical(singers: [Singer]) -> Bool {
-  every j in 0..singers.size {
-    every i in 0..j { singers[i] < singers[j] }
-  }
-}
-
 // Whether those left out are other moored singers, in alphabetical order.
 spec fn is_well_formed(round: Round, aim: Aim) -> Bool {
   is_alphabetical(aim.left_out)
@@ -81,39 +70,6 @@ pub fn choose_aim(round: Round, singer: Singer) -> Aim {
 
   workable.min_by(aim => (aim.left_out.size, not already_fits(round, aim), group(round, aim)))
     else everyone
-}
-
-// The other moored singers who aren't left out, in alphabetical order.
-pub fn group(round: Round, aim: Aim) -> List<Singer> {
-  claim is_alphabetical(result)
-  claim every other: Singer { result.has(other) == is_in_group(round, aim, other) }
-
-  var members = List<Singer>()
-  for other, entry in round.boats {
-    if entry is not none and other != aim.singer and not aim.left_out.has(Singer(other)) {
-      members.push(other)
-    }
-  }
-
-  members
-}
-
-// The other singers who are ashore or left out, in alphabetical order.
-pub fn outsiders(round: Round, aim: Aim) -> List<Singer> {
-  claim is_alphabetical(result)
-  claim every other: Singer {
-    result.has(other)
-      == (other < round.boats.size and other != aim.singer and not is_in_group(round, aim, other))
-  }
-
-  var found = List<Singer>()
-  for other, entry in round.boats {
-    if other != aim.singer and (entry is none or aim.left_out.has(Singer(other))) {
-      found.push(other)
-    }
-  }
-
-  found
 }
 
 fn subsets(singers: [Singer]) -> List<List<Singer>> {
@@ -162,13 +118,11 @@ fn is_workable(round: Round, aim: Aim) -> Bool {
 fn group_agrees(round: Round, aim: Aim) -> Bool {
   claim result == is_united(round, aim)
 
-  members = group(round, aim)
-  for i, entry in round.boats {
-    first = entry else continue
-    for j, other in round.boats {
-      second = other else continue
-      are_members = members.has(Singer(i)) and members.has(Singer(j))
-      if i != j and are_members and not agree(round.lake, first, second) { return false }
+  for i in 0..round.boats.size {
+    first = boat_in_group(round, aim, i) else continue
+    for j in 0..round.boats.size {
+      second = boat_in_group(round, aim, j) else continue
+      if i != j and not agree(round.lake, first, second) { return false }
     }
   }
 
@@ -220,7 +174,7 @@ pub proof fn nothing_is_shaded_against_a_clash(round: Round, singer: Singer, spo
 // With nobody else ashore or left out, each shaded mooring wins on some beat.
 pub proof fn shading_against_everyone_wins(round: Round, aim: Aim, spot: Spot) {
   require aim.singer < round.boats.size, aim == choose_aim(round, aim.singer)
-  require outsiders(round, aim).is_empty(), shade(round, aim, spot) is not none
+  require mending.outsiders(round, aim).is_empty(), shade(round, aim, spot) is not none
 
   claim wins_on_some_beat(round, aim.singer, spot)
 

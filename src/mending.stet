@@ -12,8 +12,60 @@ pub table Shade | symbol: Str {
 // The voice to mend, and the voices that it needn't agree with. Their boats keep their moorings.
 pub data Aim { singer: Singer, left_out: List<Singer> = [] }
 
+// An aim's *group* is the other moored singers who aren't left out.
+pub spec fn is_in_group(round: Round, aim: Aim, other: Int) -> Bool {
+  0 <= other < round.boats.size
+    and round.boats[other] is not none
+    and other != aim.singer
+    and not aim.left_out.has(other)
+}
+
+// Returns none for a singer who isn't in the group. This is the code's only test of that.
+pub fn boat_in_group(round: Round, aim: Aim, other: Singer) -> Boat? {
+  require other < round.boats.size
+  claim result == if is_in_group(round, aim, other) { round.boats[other] } else { none }
+
+  if other == aim.singer or aim.left_out.has(other) { none } else { round.boats[other] }
+}
+
+// The group's singers, in alphabetical order.
+pub fn group(round: Round, aim: Aim) -> List<Singer> {
+  claim is_alphabetical(result)
+  claim every other: Singer { result.has(other) == is_in_group(round, aim, other) }
+
+  var members = List<Singer>()
+  for other in 0..round.boats.size {
+    if boat_in_group(round, aim, other) is not none { members.push(other) }
+  }
+
+  members
+}
+
+// The other singers who are ashore or left out, in alphabetical order.
+pub fn outsiders(round: Round, aim: Aim) -> List<Singer> {
+  claim is_alphabetical(result)
+  claim every other: Singer {
+    result.has(other)
+      == (other < round.boats.size and other != aim.singer and not is_in_group(round, aim, other))
+  }
+
+  var found = List<Singer>()
+  for other in 0..round.boats.size {
+    if other != aim.singer and boat_in_group(round, aim, other) is none { found.push(other) }
+  }
+
+  found
+}
+
+// This also means that nobody is listed twice.
+pub spec fn is_alphabetical(singers: [Singer]) -> Bool {
+  every j in 0..singers.size {
+    every i in 0..j { singers[i] < singers[j] }
+  }
+}
+
 // Whether this boat is a move that the singer may make, after which every listener would hear that
-// voice in harmony with each of the others that isn't left out.
+// voice in harmony with each voice of the group.
 pub spec fn mends(round: Round, aim: Aim, boat: Boat) -> Bool {
   round.is_free_for(aim.singer, boat.spot)
     and boat.start < round.lake.tune.beats()
@@ -22,7 +74,7 @@ pub spec fn mends(round: Round, aim: Aim, boat: Boat) -> Bool {
 
 spec fn joins_in(round: Round, aim: Aim, boat: Boat) -> Bool {
   every other in 0..round.boats.size {
-    if other != aim.singer and not aim.left_out.has(other) and round.boats[other] is some(moored) {
+    if is_in_group(round, aim, other) and round.boats[other] is some(moored) {
       every listener in round.lake.listeners { sound_well(round.lake.tune, boat, moored, listener) }
     }
   }
@@ -31,9 +83,8 @@ spec fn joins_in(round: Round, aim: Aim, boat: Boat) -> Bool {
 fn fits(round: Round, aim: Aim, boat: Boat) -> Bool {
   claim result == joins_in(round, aim, boat)
 
-  for other, entry in round.boats {
-    moored = entry else continue
-    if other == aim.singer or aim.left_out.has(Singer(other)) { continue }
+  for other in 0..round.boats.size {
+    moored = boat_in_group(round, aim, other) else continue
     if not agree(round.lake, boat, moored) { return false }
   }
 

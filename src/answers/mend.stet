@@ -31,7 +31,7 @@ pub fn answer(round: Round, singer: Singer) -> List<Text> {
   }
 
   prove every spot: Spot {
-    if grouping.outsiders(round, aim).is_empty() and mending.shade(round, aim, spot) is not none {
+    if mending.outsiders(round, aim).is_empty() and mending.shade(round, aim, spot) is not none {
       mending.wins_on_some_beat(round, singer, spot)
     }
   } by {
@@ -55,7 +55,7 @@ fn heading(round: Round, aim: Aim, count: Size) -> List<Text> {
 
   [
     "The other voices disagree, so this leaves out {names(aim.left_out)}.",
-    "{moorings} could put {name} in harmony with {names(grouping.group(round, aim))}.",
+    "{moorings} could put {name} in harmony with {names(mending.group(round, aim))}.",
   ]
 }
 
@@ -72,7 +72,7 @@ fn own_mooring(round: Round, aim: Aim, boat: Boat) -> Text {
   require aim.singer < round.boats.size
 
   (name, place) = (cast.singer_name(aim.singer), boat.spot.name())
-  group = grouping.group(round, aim)
+  group = mending.group(round, aim)
   if group.is_empty() { return "{name} already fits at {place}." }
   match mending.shade(round, aim, boat.spot) {
     some(:same_beat) => "At {place}, {name} already fits with {names(group)}."
@@ -84,9 +84,9 @@ fn own_mooring(round: Round, aim: Aim, boat: Boat) -> Text {
 // What the shading doesn't promise, and where to turn if it can't end every clash.
 fn warnings(round: Round, aim: Aim) -> List<Text> {
   claim result.any(line => line.starts_with("A shaded mooring may leave no room"))
-    or grouping.outsiders(round, aim).is_empty()
+    or mending.outsiders(round, aim).is_empty()
 
-  outsiders = grouping.outsiders(round, aim)
+  outsiders = mending.outsiders(round, aim)
   if outsiders.is_empty() { return [] }
   no_room = "A shaded mooring may leave no room for {names(outsiders)}."
   if aim.left_out.is_empty() { [no_room] } else { [no_room, try_a_hint] }
