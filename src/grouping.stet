@@ -1,4 +1,5 @@
 // Chooses the voices that `mend` leaves out, when the others disagree among themselves.
+// A function named `check_x` works out the answer that the spec function `x` defines.
 import ./hearing { agree, sound_well, wins }
 import ./mending {
   Aim, boat_in_group, group, is_alphabetical, is_in_group, is_winning_move, mends, shade,
@@ -61,15 +62,16 @@ pub fn choose_aim(round: Round, singer: Singer) -> Aim {
   }
 
   everyone = Aim { singer }
-  if group_agrees(round, everyone) { return everyone }
+  if check_is_united(round, everyone) { return everyone }
   aims = subsets(group(round, everyone)).map(left_out => Aim { singer, left_out })
-  workable = aims.filter(aim => is_workable(round, aim))
+  candidates = aims.filter(aim => check_leaves_a_group(round, aim))
   prove every rival: Aim {
     if rival.singer == singer and is_well_formed(round, rival) { aims.has(rival) }
   }
 
-  workable.min_by(aim => (aim.left_out.size, not already_fits(round, aim), group(round, aim)))
-    else everyone
+  candidates.min_by(
+    aim => (aim.left_out.size, not check_needs_no_move(round, aim), group(round, aim))
+  ) else everyone
 }
 
 fn subsets(singers: [Singer]) -> List<List<Singer>> {
@@ -106,16 +108,16 @@ proof fn only_the_last_can_be_new(subset: [Singer], singers: [Singer], at: Size)
   }
 }
 
-fn is_workable(round: Round, aim: Aim) -> Bool {
+fn check_leaves_a_group(round: Round, aim: Aim) -> Bool {
   require aim.singer < round.boats.size
   claim result == leaves_a_group(round, aim)
 
   not group(round, aim).is_empty()
-    and group_agrees(round, aim)
+    and check_is_united(round, aim)
     and round.lake.squares().any(spot => shade(round, aim, spot) is not none)
 }
 
-fn group_agrees(round: Round, aim: Aim) -> Bool {
+fn check_is_united(round: Round, aim: Aim) -> Bool {
   claim result == is_united(round, aim)
 
   for i in 0..round.boats.size {
@@ -129,7 +131,7 @@ fn group_agrees(round: Round, aim: Aim) -> Bool {
   true
 }
 
-fn already_fits(round: Round, aim: Aim) -> Bool {
+fn check_needs_no_move(round: Round, aim: Aim) -> Bool {
   require aim.singer < round.boats.size
   claim result == needs_no_move(round, aim)
 
@@ -174,7 +176,7 @@ pub proof fn nothing_is_shaded_against_a_clash(round: Round, singer: Singer, spo
 // With nobody else ashore or left out, each shaded mooring wins on some beat.
 pub proof fn shading_against_everyone_wins(round: Round, aim: Aim, spot: Spot) {
   require aim.singer < round.boats.size, aim == choose_aim(round, aim.singer)
-  require mending.outsiders(round, aim).is_empty(), shade(round, aim, spot) is not none
+  require mending.ashore_or_left_out(round, aim).is_empty(), shade(round, aim, spot) is not none
 
   claim wins_on_some_beat(round, aim.singer, spot)
 

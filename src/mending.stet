@@ -1,4 +1,5 @@
 // The moorings that could mend one voice, if the other boats stay as they are.
+// A function named `check_x` works out the answer that the spec function `x` defines.
 import ./hearing { agree, sound_well, wins }
 import ./lake { Spot }
 import ./round { Boat, Round, Singer }
@@ -42,7 +43,7 @@ pub fn group(round: Round, aim: Aim) -> List<Singer> {
 }
 
 // The other singers who are ashore or left out, in alphabetical order.
-pub fn outsiders(round: Round, aim: Aim) -> List<Singer> {
+pub fn ashore_or_left_out(round: Round, aim: Aim) -> List<Singer> {
   claim is_alphabetical(result)
   claim every other: Singer {
     result.has(other)
@@ -80,7 +81,7 @@ spec fn joins_in(round: Round, aim: Aim, boat: Boat) -> Bool {
   }
 }
 
-fn fits(round: Round, aim: Aim, boat: Boat) -> Bool {
+fn check_joins_in(round: Round, aim: Aim, boat: Boat) -> Bool {
   claim result == joins_in(round, aim, boat)
 
   for other in 0..round.boats.size {
@@ -100,12 +101,12 @@ pub fn shade(round: Round, aim: Aim, spot: Spot) -> Shade? {
     == (round.boats[aim.singer] is some(boat) and mends(round, aim, Boat { ..boat, spot }))
 
   if round.obstacle(aim.singer, spot) is not none { return none }
-  if round.boats[aim.singer] is some(boat) and fits(round, aim, Boat { ..boat, spot }) {
+  if round.boats[aim.singer] is some(boat) and check_joins_in(round, aim, Boat { ..boat, spot }) {
     return :same_beat
   }
 
   for start in 0..round.lake.tune.beats() {
-    if fits(round, aim, Boat { spot, start }) { return :new_beat }
+    if check_joins_in(round, aim, Boat { spot, start }) { return :new_beat }
   }
 
   none

@@ -31,7 +31,8 @@ pub fn answer(round: Round, singer: Singer) -> List<Text> {
   }
 
   prove every spot: Spot {
-    if mending.outsiders(round, aim).is_empty() and mending.shade(round, aim, spot) is not none {
+    if mending.ashore_or_left_out(round, aim).is_empty()
+        and mending.shade(round, aim, spot) is not none {
       mending.wins_on_some_beat(round, singer, spot)
     }
   } by {
@@ -84,10 +85,10 @@ fn own_mooring(round: Round, aim: Aim, boat: Boat) -> Text {
 // What the shading doesn't promise, and where to turn if it can't end every clash.
 fn warnings(round: Round, aim: Aim) -> List<Text> {
   claim result.any(line => line.starts_with("A shaded mooring may leave no room"))
-    or mending.outsiders(round, aim).is_empty()
+    or mending.ashore_or_left_out(round, aim).is_empty()
 
-  outsiders = mending.outsiders(round, aim)
-  if outsiders.is_empty() { return [] }
-  no_room = "A shaded mooring may leave no room for {names(outsiders)}."
+  rest = mending.ashore_or_left_out(round, aim)
+  if rest.is_empty() { return [] }
+  no_room = "A shaded mooring may leave no room for {names(rest)}."
   if aim.left_out.is_empty() { [no_room] } else { [no_room, try_a_hint] }
 }
