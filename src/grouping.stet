@@ -3,7 +3,6 @@
 import ./hearing { agree, sound_well, wins }
 import ./mending {
   Aim, boat_in_group, group, is_alphabetical, is_in_group, is_winning_move, mends, shade,
-  wins_on_some_beat,
 }
 import ./round { Boat, Round, Singer }
 import ./lake { Spot }
@@ -173,17 +172,20 @@ pub proof fn nothing_is_shaded_against_a_clash(round: Round, singer: Singer, spo
   }
 }
 
-// With nobody else ashore or left out, each shaded mooring wins on some beat.
-pub proof fn shading_against_everyone_wins(round: Round, aim: Aim, spot: Spot) {
+// With nobody else ashore or left out, every mooring and beat that mends the voice wins the lake.
+pub proof fn shading_against_everyone_wins(round: Round, aim: Aim) {
   require aim.singer < round.boats.size, aim == choose_aim(round, aim.singer)
-  require mending.ashore_or_left_out(round, aim).is_empty(), shade(round, aim, spot) is not none
 
-  claim wins_on_some_beat(round, aim.singer, spot)
-
-  nothing_is_shaded_against_a_clash(round, aim.singer, spot)
-  prove is_united(round, aim)
-  prove every other in 0..round.boats.size { other == aim.singer or is_in_group(round, aim, other) }
-  prove every boat: Boat {
-    if mends(round, aim, boat) { is_winning_move(round, aim.singer, boat) }
+  claim every boat: Boat {
+    if mending.ashore_or_left_out(round, aim).is_empty() and mends(round, aim, boat) {
+      is_winning_move(round, aim.singer, boat)
+    }
+  } by {
+    // The other voices agree among themselves, and this boat agrees with them all.
+    nothing_is_shaded_against_a_clash(round, aim.singer, boat.spot)
+    prove is_united(round, aim)
+    prove every other in 0..round.boats.size {
+      other == aim.singer or is_in_group(round, aim, other)
+    }
   }
 }

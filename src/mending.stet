@@ -126,22 +126,3 @@ pub spec fn is_winning_move(round: Round, singer: Singer, boat: Boat) -> Bool {
       }
     }
 }
-
-// If the other boats are all moored and agree among themselves, then mending the last voice wins,
-// whether it was ashore or moored. `others` is `before` with that singer ashore.
-pub proof fn mending_the_last_voice_wins(
-  before: Round,
-  others: Round,
-  after: Round,
-  singer: Singer,
-  boat: Boat,
-) {
-  require singer < before.boats.size
-  require others.is_unchanged_but_for(singer, before), others.boats[singer] is none
-  require every other in 0..before.boats.size { other == singer or before.boats[other] is not none }
-  require every listener in before.lake.listeners { hearing.satisfies(others, listener) }
-  require mends(before, Aim { singer }, boat)
-  require after.is_unchanged_but_for(singer, before), after.boats[singer] == boat
-
-  claim wins(after)
-}

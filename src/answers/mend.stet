@@ -11,14 +11,9 @@ const try_a_hint = "Type `hint` for a way forward."
 
 pub fn answer(round: Round, singer: Singer) -> List<Text> {
   require singer < round.boats.size
-
-  // Unless the answer warns about room, each shaded mooring wins the lake on some beat.
-  claim result.any(line => line.starts_with("A shaded mooring may leave no room"))
-    or every spot: Spot {
-      if mending.shade(round, grouping.choose_aim(round, singer), spot) is not none {
-        mending.wins_on_some_beat(round, singer, spot)
-      }
-    }
+  claim warns_about_room(result) or each_shaded_mooring_wins(round, singer) by {
+    grouping.shading_against_everyone_wins(round, grouping.choose_aim(round, singer))
+  }
 
   name = cast.singer_name(singer)
   aim = grouping.choose_aim(round, singer)
@@ -28,15 +23,6 @@ pub fn answer(round: Round, singer: Singer) -> List<Text> {
       "No mooring can mend {name}'s voice. Another boat has to move or change its beat.",
       try_a_hint,
     ]
-  }
-
-  prove every spot: Spot {
-    if mending.ashore_or_left_out(round, aim).is_empty()
-        and mending.shade(round, aim, spot) is not none {
-      mending.wins_on_some_beat(round, singer, spot)
-    }
-  } by {
-    grouping.shading_against_everyone_wins(round, aim, spot)
   }
 
   heading(round, aim, shades.size)
@@ -84,11 +70,23 @@ fn own_mooring(round: Round, aim: Aim, boat: Boat) -> Text {
 
 // What the shading doesn't promise, and where to turn if it can't end every clash.
 fn warnings(round: Round, aim: Aim) -> List<Text> {
-  claim result.any(line => line.starts_with("A shaded mooring may leave no room"))
-    or mending.ashore_or_left_out(round, aim).is_empty()
+  claim warns_about_room(result) or mending.ashore_or_left_out(round, aim).is_empty()
 
   rest = mending.ashore_or_left_out(round, aim)
   if rest.is_empty() { return [] }
   no_room = "A shaded mooring may leave no room for {names(rest)}."
   if aim.left_out.is_empty() { [no_room] } else { [no_room, try_a_hint] }
+}
+
+// These words are written apart from those in `warnings`, so that a slip there fails the proof.
+spec fn warns_about_room(lines: [Text]) -> Bool {
+  lines.any(line => line.starts_with("A shaded mooring may leave no room"))
+}
+
+spec fn each_shaded_mooring_wins(round: Round, singer: Singer) -> Bool {
+  every spot: Spot {
+    if mending.shade(round, grouping.choose_aim(round, singer), spot) is not none {
+      mending.wins_on_some_beat(round, singer, spot)
+    }
+  }
 }
