@@ -1,18 +1,16 @@
 // Draws the map of a lake, with a table of the boats beside it.
 import ./cast
 import ./lake { Spot, column_letter, delay }
-import ./mending { Aim }
+import ./mending { Shade }
 import ./round { Round }
 
-// If an aim is chosen, the moorings that could mend its voice are shaded.
-pub fn draw(round: Round, chosen: Aim? = none) -> List<Text> {
-  require if chosen is some(aim) { aim.singer < round.boats.size }
-
-  side_by_side(map_lines(round, chosen), boat_lines(round))
+pub fn draw(round: Round, shade_at: fn(Spot) -> Shade? = unshaded) -> List<Text> {
+  side_by_side(map_lines(round, shade_at), boat_lines(round))
 }
 
-fn map_lines(round: Round, chosen: Aim?) -> List<Text> {
-  require if chosen is some(aim) { aim.singer < round.boats.size }
+pub fn unshaded(_spot: Spot) -> Shade? { none }
+
+fn map_lines(round: Round, shade_at: fn(Spot) -> Shade?) -> List<Text> {
   claim not result.is_empty()
 
   var heading = "   "
@@ -20,23 +18,21 @@ fn map_lines(round: Round, chosen: Aim?) -> List<Text> {
   var lines: List<Text> = [heading]
   for row, grounds in round.lake.rows {
     var line = "{row + 1} ".pad_start(3)
-    for column in 0..grounds.size { line.add(" {symbol(round, chosen, Spot { column, row })}") }
+    for column in 0..grounds.size { line.add(" {symbol(round, shade_at, Spot { column, row })}") }
     lines.push(line)
   }
 
   lines
 }
 
-fn symbol(round: Round, chosen: Aim?, spot: Spot) -> Text {
-  require if chosen is some(aim) { aim.singer < round.boats.size }
+fn symbol(round: Round, shade_at: fn(Spot) -> Shade?, spot: Spot) -> Text {
   proved require round.lake.ground_at(spot) is not none
 
   if round.singer_at(spot) is some(singer) { return cast.letter(singer) }
   if round.lake.listeners.find(spot) is some(index) { return "{index + 1}" }
-  if chosen is some(aim) and mending.shade(round, aim, spot) is some(shade) { return shade.symbol }
 
   match round.lake.ground_at(spot) else panic("only squares of the map are drawn") {
-    :water => "."
+    :water => shade_at(spot)?.symbol else "."
     :reeds => ","
     :land => "#"
   }

@@ -17,17 +17,17 @@ pub fn answer(round: Round, singer: Singer) -> List<Text> {
 
   name = cast.singer_name(singer)
   aim = grouping.choose_aim(round, singer)
-  shades = round.lake.squares().filter_map(spot => mending.shade(round, aim, spot))
-  if shades.is_empty() {
+  count = round.lake.squares().count(spot => mending.shade(round, aim, spot) is not none)
+  if count == 0 {
     return [
       "No mooring can mend {name}'s voice. Another boat has to move or change its beat.",
       try_a_hint,
     ]
   }
 
-  heading(round, aim, shades.size)
+  heading(round, aim, count)
     + [""]
-    + chart.draw(round, aim)
+    + chart.draw(round, spot => mending.shade(round, aim, spot))
     + [""]
     + key(round, aim)
     + warnings(round, aim)
