@@ -34,7 +34,7 @@ test "the odd one out is blamed, even if it's the first singer" {
 }
 
 test "a voice is early or late by the shorter way, and late on a tie" {
-  heard = [0, 7, 10, 13].map(beat => Entry { singer: beat / 4, beat })
+  heard = [0, 7, 10, 13].map(beat => Voice { singer: beat / 4, beat })
   expect faults(Tune { phrases: 4, phrase_beats: 4 }, heard)
     == ["against A, B is 1 early, C is 2 late and D is 1 late"]
 }
