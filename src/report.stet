@@ -46,12 +46,12 @@ fn strip(tune: Tune, label: Str, cell: fn(Int) -> Text) -> Text {
   line
 }
 
-fn letters_on(beat: Int, heard: [Voice]) -> List<Text> {
-  heard.filter(voice => voice.beat == beat).map(voice => copy cast.letter(voice.singer))
+fn letters_on(beat: Int, heard: [Voice]) -> List<Str> {
+  heard.filter(voice => voice.beat == beat).map(voice => cast.letter(voice.singer))
 }
 
 // A cell has room for two letters. The listener's complaint names everyone in a larger crowd.
-fn cell_text(letters: [Text]) -> Text {
+fn cell_text(letters: [Str]) -> Text {
   match letters.size {
     0 => "."
     1 | 2 => letters.join("")
@@ -64,7 +64,9 @@ fn faults(tune: Tune, heard: [Voice]) -> List<Text> {
   if out_of_step(tune, heard) is some(fault) { found.push(fault) }
   for beat in 0..tune.beats() {
     together = letters_on(beat, heard)
-    if together.size > 1 { found.push("{in_words(together)} are on the same phrase") }
+    if together.size > 1 {
+      found.push("{in_words(together.map(letter => copy letter))} are on the same phrase")
+    }
   }
 
   found
